@@ -1,0 +1,50 @@
+// Exact fractions, and the closed intervals between them.
+
+pub type Positive = Int where it > 0
+
+// It needn't be in lowest terms, so compare values with `is_at_most` and not with `==`.
+pub data Fraction { numerator: Int, denominator: Positive = 1 }
+
+pub fn Fraction.is_at_most(self, other: Fraction) -> Bool {
+  i128(@numerator) * other.denominator <= i128(other.numerator) * @denominator
+}
+
+pub fn Fraction.is_below(self, other: Fraction) -> Bool { not other.is_at_most(self) }
+
+// The periods from `shortest` to `longest`, in milliseconds. Both ends are included.
+pub data Periods { shortest: Fraction, longest: Fraction }
+  where shortest.numerator > 0 and longest.numerator > 0 and shortest.is_at_most(longest)
+
+// Returns none unless 0 < shortest <= longest.
+pub fn Periods.between(shortest: Int, longest: Int) -> Periods? {
+  if not (0 < shortest <= longest) { return none }
+  Periods { shortest: Fraction { numerator: shortest }, longest: Fraction { numerator: longest } }
+}
+
+// Keeps the periods for which `cycles` of them last at most `time`. Either may be negative.
+pub fn Periods.limited(self, cycles: Int, time: Int) -> Periods? {
+  if cycles == 0 {
+    return if time >= 0 { self } else { none }
+  }
+
+  if cycles > 0 {
+    longest = Fraction { numerator: time, denominator: cycles }
+    if @longest.is_at_most(longest) { return self }
+    if longest.is_below(@shortest) { return none }
+    Periods { shortest: @shortest, longest }
+  } else {
+    shortest = Fraction { numerator: -time, denominator: -cycles }
+    if shortest.is_at_most(@shortest) { return self }
+    if @longest.is_below(shortest) { return none }
+    Periods { shortest, longest: @longest }
+  }
+}
+
+// Returns the periods that are in either interval, or none if there's a gap between the two.
+pub fn Periods.joined(self, other: Periods) -> Periods? {
+  if @longest.is_below(other.shortest) or other.longest.is_below(@shortest) { return none }
+  Periods {
+    shortest: if @shortest.is_at_most(other.shortest) { @shortest } else { other.shortest },
+    longest: if @longest.is_at_most(other.longest) { other.longest } else { @longest },
+  }
+}

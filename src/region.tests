@@ -1,0 +1,54 @@
+fn span(start: Int, end: Int) -> Span { Span { start, end } }
+
+// Cycle 0 is at 0, give or take 1.
+fn start(shortest: Int, longest: Int) -> Region {
+  Region(Periods.between(shortest, longest) else panic("the test's range is valid"), span(-1, 1))
+}
+
+fn Region.after(self, clue: Clue, cycle: Int) -> Region {
+  @narrowed(clue, cycle) else panic("the test's clue fits")
+}
+
+fn Region.text(self) -> Text {
+  Periods { shortest, longest } = @periods
+  "{shortest.numerator}/{shortest.denominator} to {longest.numerator}/{longest.denominator}"
+}
+
+test "a second sighting narrows the period by both uncertainties" {
+  expect start(20, 60).after(Clue.seen(span(98, 102)), 3).text() == "97/3 to 103/3"
+  expect start(20, 60).after(Clue.seen(span(-102, -98)), -3).text() == "97/3 to 103/3"
+  expect start(20, 60).narrowed(Clue.seen(span(98, 102)), 6) is none
+}
+
+test "three sightings have to share one epoch" {
+  // At a period of 100, either later sighting fits the first, but they need different epochs.
+  region = start(100, 100).after(Clue.seen(span(101, 101)), 1)
+  expect start(100, 100).narrowed(Clue.seen(span(199, 199)), 2) is not none
+  expect region.narrowed(Clue.seen(span(199, 199)), 2) is none
+}
+
+test "a quiet stretch lies between two cycles" {
+  quiet = Clue.quiet(span(40, 50))
+  expect start(20, 60).after(quiet, 1).text() == "49/1 to 60/1"
+  expect start(20, 60).after(quiet, 2).text() == "49/2 to 41/1"
+  expect start(20, 60).after(quiet, 3).text() == "20/1 to 41/2"
+  expect start(20, 60).narrowed(quiet, 4) is none
+}
+
+test "a bound that says nothing new isn't kept" {
+  region = start(100, 100).after(Clue.quiet(span(140, 150)), 2)
+  expect region.floors.size == 1 and region.ceilings.size == 1
+}
+
+type Time = Int where -60 <= it <= 60
+type Length = Int where 0 <= it <= 20
+
+test "no cycle outside `cycles_for` meets a clue" (time: Time, length: Length, is_quiet: Bool) {
+  region = start(3, 11)
+  stretch = span(time, time + length)
+  clue = if is_quiet { Clue.quiet(stretch) } else { Clue.seen(stretch) }
+  (first, last) = region.cycles_for(clue)
+  for cycle in -40..=40 {
+    if region.narrowed(clue, cycle) is not none { expect first <= cycle <= last }
+  }
+}

@@ -34,6 +34,19 @@ pub fn Region.new(periods: Periods, first: Span) -> Region {
   }
 }
 
+pub data Part { cycle: Int, region: Region }
+
+// Returns the parts of the region that meet the clue, one for each cycle that can meet it.
+pub fn Region.split(self, clue: Clue) -> List<Part> {
+  (first, last) = @cycles_for(clue)
+  var parts = List<Part>()
+  for cycle in first..last + 1 {
+    if @narrowed(clue, cycle) is some(region) { parts.push(Part { cycle, region }) }
+  }
+
+  parts
+}
+
 // Returns the first and last cycle that's worth trying for the clue. No other can meet it.
 pub fn Region.cycles_for(self, clue: Clue) -> (Int, Int) {
   floor = @floors[0]

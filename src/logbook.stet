@@ -1,0 +1,128 @@
+// Reads the observer's log. README.md describes its lines.
+import time
+import tzdata
+import zone { Zone }
+import ./fraction { Periods }
+import ./solver { Evidence }
+import ./span { Span, joined }
+
+// The sightings are in order of time.
+pub data Logbook { zone: Zone, evidence: Evidence }
+
+// `line` is none if the mistake is a line that's missing.
+pub data Mistake { line: Int?, problem: Problem }
+
+pub table Problem | message: Str {
+  unknown_line    | "a line starts with zone, period, seen or quiet"
+  repeated        | "there's already a line of this kind"
+  no_zone         | "the log has to start with a line such as `zone Europe/Berlin` or `zone UTC`"
+  unknown_zone    | "expected the name of a time zone, such as Europe/Berlin or UTC"
+  no_period       | "the log needs a line such as `period 12h to 10d`"
+  no_sighting     | "the log needs a line such as `seen 2026-03-04 21:30 +- 10m`"
+  no_range        | "expected two values with `to` between them"
+  no_uncertainty  | "expected a time and its uncertainty, such as `2026-03-04 21:30 +- 10m`"
+  bad_time        | "expected a date and a time, such as 2026-03-04 21:30"
+  repeated_time   | "the clocks showed that time twice, so add its offset, such as +01:00"
+  skipped_time    | "the clocks skipped that time"
+  bad_duration    | "expected a length of time, such as 90s, 10m, 1h30m or 2.5d"
+  too_fine        | "times and lengths have to be whole milliseconds"
+  bad_periods     | "the shortest period comes first, and has to be more than zero"
+  backwards       | "a stretch has to end after it starts"
+  in_the_future   | "that hasn't happened yet"
+}
+
+// What the lines so far have said.
+data Draft {
+  zone: Zone? = none,
+  periods: Periods? = none,
+  sightings: List<Span> = [],
+  quiet: List<Span> = [],
+}
+
+// Nothing can have been observed after `now`.
+pub fn parse(text: Str, now: Int) -> Logbook {
+  var draft = Draft {}
+  for index, line in text.trim_prefix("\u{feff}").lines() {
+    words = line.cut('#').0.words().list()
+    if words.is_empty() { continue }
+    draft.add(words[0], words[1..].join(" "), now) catch problem {
+      fail Mistake { line: index + 1, problem }
+    }
+  }
+
+  local_zone = draft.zone else fail Mistake { line: none, problem: :no_zone }
+  periods = draft.periods else fail Mistake { line: none, problem: :no_period }
+  sightings = draft.sightings.sorted_by(sighting => sighting.start + sighting.end)
+  if sightings.is_empty() { fail Mistake { line: none, problem: :no_sighting } }
+  Logbook {
+    zone: local_zone,
+    evidence: Evidence { periods, sightings, quiet: joined(draft.quiet) },
+  }
+}
+
+fn Draft.add(edit self, keyword: Str, rest: Str, now: Int) {
+  if keyword == "zone" {
+    if @zone is not none { fail Problem.repeated }
+    @zone = tzdata.load(rest) else fail Problem.unknown_zone
+    return
+  }
+
+  local_zone = @zone else fail Problem.no_zone
+  match keyword {
+    "period" => {
+      if @periods is not none { fail Problem.repeated }
+      @periods = parse_periods(rest)
+    }
+    "seen" => @sightings.push(parse_sighting(rest, local_zone, now))
+    "quiet" => {
+      stretch = parse_stretch(rest, local_zone)
+      if stretch.end > now { fail Problem.in_the_future }
+      @quiet.push(stretch)
+    }
+    else => fail Problem.unknown_line
+  }
+}
+
+fn parse_periods(text: Str) -> Periods {
+  (shortest, longest) = ends_of(text)
+  Periods.between(parse_length(shortest), parse_length(longest)) else fail Problem.bad_periods
+}
+
+fn parse_sighting(text: Str, local_zone: Zone, now: Int) -> Span {
+  plain = text.replace("±", "+-").replace("+/-", "+-")
+  (when, some(uncertainty)) = plain.cut_text("+-") else fail Problem.no_uncertainty
+  at = parse_time(when.trim(), local_zone)
+  if at > now { fail Problem.in_the_future }
+  Span { start: at, end: at }.widened(parse_length(uncertainty.trim()))
+}
+
+fn parse_stretch(text: Str, local_zone: Zone) -> Span {
+  (from, to) = ends_of(text)
+  start = parse_time(from, local_zone)
+  end = parse_time(to, local_zone)
+  if end <= start { fail Problem.backwards }
+  Span { start, end }
+}
+
+fn ends_of(text: Str) -> (Str, Str) {
+  (from, some(to)) = text.cut_text(" to ") else fail Problem.no_range
+  (from, to)
+}
+
+fn parse_time(text: Str, local_zone: Zone) -> Int {
+  // ISO 8601 would take a date by itself to mean midnight.
+  if not text.has(':') { fail Problem.bad_time }
+  parsed = zone.parse_iso8601(text) else fail Problem.bad_time
+  if parsed.extra_nanos != 0 { fail Problem.too_fine }
+  match parsed.moment_in(local_zone) {
+    :unique(moment) => moment.ms()
+    :ambiguous(_, _) => fail Problem.repeated_time
+    :skipped(_, _) => fail Problem.skipped_time
+  }
+}
+
+fn parse_length(text: Str) -> Size {
+  length = time.parse_duration(text) else fail Problem.bad_duration
+  if length.micros() % 1000 != 0 { fail Problem.too_fine }
+  Size.of(length.ms()) else fail Problem.bad_duration
+}

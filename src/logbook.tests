@@ -1,0 +1,87 @@
+const minute = 60_000
+const day = 86_400_000
+const header = "zone Europe/Berlin\nperiod 12h to 2.5d\n"
+
+fn utc(text: Str) -> Int {
+  (time.parse("{text}:00Z") else panic("the test's time is valid")).ms()
+}
+
+fn read(text: Str) -> Logbook { parse(text, utc("2027-01-07T12:00")) }
+
+fn around(text: Str, margin: Int) -> Span {
+  Span { start: utc(text) - margin, end: utc(text) + margin }
+}
+
+test "reads a log with comments, blank lines and Windows line ends" {
+  evidence =
+    read("\u{feff}# Algol\r\n{header}\r\n seen\t2026-01-04  21:30 +- 10m # hazy\r\n").evidence
+  expect evidence.periods == Periods.between(day / 2, day * 5 / 2)
+  expect evidence.sightings == [around("2026-01-04T20:30", 10 * minute)]
+}
+
+test "sightings are put in order, and follow summer time unless they have an offset" {
+  lines = """
+    seen 2026-07-04 23:30 ± 1h30m
+    seen 2026-10-25 02:30+01:00 +/- 0s
+    seen 2026-01-04T21:30Z+-90s
+    """
+  expect read(header + lines).evidence.sightings == [
+    around("2026-01-04T21:30", 90_000),
+    around("2026-07-04T21:30", 90 * minute),
+    around("2026-10-25T01:30", 0),
+  ]
+}
+
+test "quiet stretches that touch are one, and a break between them is kept" {
+  lines = """
+    seen 2026-01-04 21:30 +- 10m
+    quiet 2026-01-05 23:00 to 2026-01-06 01:00
+    quiet 2026-01-05 21:00 to 2026-01-05 23:00
+    quiet 2026-01-06 01:01 to 2026-01-06 02:00
+    """
+  expect read(header + lines).evidence.quiet == [
+    Span { start: utc("2026-01-05T20:00"), end: utc("2026-01-06T00:00") },
+    Span { start: utc("2026-01-06T00:01"), end: utc("2026-01-06T01:00") },
+  ]
+}
+
+test "a line that can't be read is named" {
+  (line, problem) = each(
+    ("saw 2026-01-04 21:30 +- 10m", Problem.unknown_line),
+    ("zone UTC", Problem.repeated),
+    ("period 1d to 2d", Problem.repeated),
+    ("seen 2026-01-04 21:30", Problem.no_uncertainty),
+    ("seen 2026-01-04 +- 10m", Problem.bad_time),
+    ("seen 2026-02-30 21:30 +- 10m", Problem.bad_time),
+    ("seen 2026-10-25 02:30 +- 10m", Problem.repeated_time),
+    ("seen 2026-03-29 02:30 +- 10m", Problem.skipped_time),
+    ("seen 2026-01-04 21:30 +- 10", Problem.bad_duration),
+    ("seen 2026-01-04 21:30 +- -10m", Problem.bad_duration),
+    ("seen 2026-01-04 21:30 +- 1.5ms", Problem.too_fine),
+    ("seen 2026-01-04 21:30:00.0001 +- 1s", Problem.too_fine),
+    ("seen 2027-01-07 13:01 +- 10m", Problem.in_the_future),
+    ("quiet 2027-01-07 12:00 to 2027-01-07 13:01", Problem.in_the_future),
+    ("quiet 2026-01-05 21:00", Problem.no_range),
+    ("quiet 2026-01-05 21:00 to 2026-01-05 02:00", Problem.backwards),
+    ("quiet 2026-01-05 21:00 to 2026-01-05 21:00", Problem.backwards),
+  )
+  expect read(header + line) fails Mistake { line: 3, problem: (problem) }
+}
+
+test "the zone, the range and a sighting are all needed" {
+  expect read("") fails Mistake { line: none, problem: :no_zone }
+  expect read("period 1d to 2d") fails Mistake { line: 1, problem: :no_zone }
+  expect read("zone Mars/Olympus") fails Mistake { line: 1, problem: :unknown_zone }
+  expect read("zone UTC") fails Mistake { line: none, problem: :no_period }
+  expect read("zone UTC\nperiod 0s to 2d") fails Mistake { line: 2, problem: :bad_periods }
+  expect read("zone UTC\nperiod 3d to 2d") fails Mistake { line: 2, problem: :bad_periods }
+  expect read(header) fails Mistake { line: none, problem: :no_sighting }
+}
+
+test "a damaged log is read or refused, and never panics" (position: u16, byte: u8?) {
+  var bytes =
+    concat([header, "seen 2026-01-04 21:30 +- 10m\nquiet 2026-01-05 21:00 to 2026-01-05 23:00Z\n"])
+  index = Int(position) % bytes.size
+  if byte is some(new) { bytes[index] = new } else { bytes.truncate(index) }
+  _ = read(bytes.utf8_lossy()) catch _ { return }
+}

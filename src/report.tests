@@ -1,0 +1,21 @@
+test "an exact period is in lowest terms" {
+  expect exact_days(Fraction { numerator: 6 * day, denominator: 3 }) == "2"
+  expect exact_days(Fraction { numerator: 15 * day, denominator: 18 }) == "5/6"
+  expect exact_days(Fraction { numerator: 1, denominator: 1_000_000_000_000 })
+    == "1/86400000000000000000"
+}
+
+test "an exact period has the value that it was given" (numerator: u32, denominator: u16) {
+  period = Fraction { numerator: Int(numerator) + 1, denominator: Int(denominator) + 1 }
+  text = exact_days(period)
+  (over, under) = text.cut('/')
+  expect i128.parse(over) * period.denominator * day
+    == i128.parse(under else "1") * period.numerator
+}
+
+test "decimals are rounded in the direction that's asked for" {
+  third = Fraction { numerator: day, denominator: 3 }
+  expect decimal_days(third, :floor) == "0.3333333"
+  expect decimal_days(third, :ceiling) == "0.3333334"
+  expect decimal_days(Fraction { numerator: 12 * day }, :ceiling) == "12.0000000"
+}

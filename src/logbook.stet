@@ -3,17 +3,18 @@ import time
 import tzdata
 import zone { Zone }
 import ./fraction { Periods }
+import ./schedule { Hours, Schedule }
 import ./solver { Evidence }
 import ./span { Span, joined }
 
 // The sightings are in order of time.
-pub data Logbook { zone: Zone, evidence: Evidence }
+pub data Logbook { zone: Zone, evidence: Evidence, schedule: Schedule }
 
 // `line` is none if the mistake is a line that's missing.
 pub data Mistake { line: Int?, problem: Problem }
 
 pub table Problem | message: Str {
-  unknown_line    | "a line starts with zone, period, seen or quiet"
+  unknown_line    | "a line starts with zone, period, seen, quiet, nightly or window"
   repeated        | "there's already a line of this kind"
   no_zone         | "the log has to start with a line such as `zone Europe/Berlin` or `zone UTC`"
   unknown_zone    | "expected the name of a time zone, such as Europe/Berlin or UTC"
@@ -22,6 +23,7 @@ pub table Problem | message: Str {
   no_range        | "expected two values with `to` between them"
   no_uncertainty  | "expected a time and its uncertainty, such as `2026-03-04 21:30 +- 10m`"
   bad_time        | "expected a date and a time, such as 2026-03-04 21:30"
+  bad_hours       | "expected two times of day, such as `21:00 to 02:30`"
   repeated_time   | "the clocks showed that time twice, so add its offset, such as +01:00"
   skipped_time    | "the clocks skipped that time"
   bad_duration    | "expected a length of time, such as 90s, 10m, 1h30m or 2.5d"
@@ -37,6 +39,7 @@ data Draft {
   periods: Periods? = none,
   sightings: List<Span> = [],
   quiet: List<Span> = [],
+  schedule: Schedule = Schedule {},
 }
 
 // Nothing can have been observed after `now`.
@@ -57,6 +60,7 @@ pub fn parse(text: Str, now: Int) -> Logbook {
   Logbook {
     zone: local_zone,
     evidence: Evidence { periods, sightings, quiet: joined(draft.quiet) },
+    schedule: draft.schedule,
   }
 }
 
@@ -79,6 +83,11 @@ fn Draft.add(edit self, keyword: Str, rest: Str, now: Int) {
       if stretch.end > now { fail Problem.in_the_future }
       @quiet.push(stretch)
     }
+    "nightly" => {
+      if @schedule.nightly is not none { fail Problem.repeated }
+      @schedule.nightly = parse_hours(rest)
+    }
+    "window" => @schedule.windows.push(parse_stretch(rest, local_zone))
     else => fail Problem.unknown_line
   }
 }
@@ -102,6 +111,13 @@ fn parse_stretch(text: Str, local_zone: Zone) -> Span {
   end = parse_time(to, local_zone)
   if end <= start { fail Problem.backwards }
   Span { start, end }
+}
+
+fn parse_hours(text: Str) -> Hours {
+  (from, to) = ends_of(text)
+  start = time.TimeOfDay.parse(from) else fail Problem.bad_hours
+  end = time.TimeOfDay.parse(to) else fail Problem.bad_hours
+  Hours { start, end }
 }
 
 fn ends_of(text: Str) -> (Str, Str) {

@@ -45,6 +45,22 @@ test "quiet stretches that touch are one, and a break between them is kept" {
   ]
 }
 
+test "reads when she can watch" {
+  lines = """
+    seen 2026-01-04 21:30 +- 10m
+    nightly 21:00 to 02:30
+    window 2027-02-01 19:00 to 2027-02-02 06:00
+    """
+  schedule = read(header + lines).schedule
+  expect schedule.windows == [Span { start: utc("2027-02-01T18:00"), end: utc("2027-02-02T05:00") }]
+  expect schedule.nightly?.start == time.TimeOfDay.of(21, 0, 0)
+  expect schedule.nightly?.end == time.TimeOfDay.of(2, 30, 0)
+  expect read(header + lines + "\nnightly 20:00 to 23:00") fails Mistake {
+    line: 6,
+    problem: :repeated,
+  }
+}
+
 test "a line that can't be read is named" {
   (line, problem) = each(
     ("saw 2026-01-04 21:30 +- 10m", Problem.unknown_line),
@@ -64,6 +80,8 @@ test "a line that can't be read is named" {
     ("quiet 2026-01-05 21:00", Problem.no_range),
     ("quiet 2026-01-05 21:00 to 2026-01-05 02:00", Problem.backwards),
     ("quiet 2026-01-05 21:00 to 2026-01-05 21:00", Problem.backwards),
+    ("window 2027-02-01 21:00 to 2027-02-01 02:00", Problem.backwards),
+    ("nightly 9pm to 2am", Problem.bad_hours),
   )
   expect read(header + line) fails Mistake { line: 3, problem: (problem) }
 }

@@ -78,6 +78,30 @@ pub fn Region.narrowed(self, clue: Clue, cycle: Int) -> Region? {
   Region { periods, floors, ceilings }
 }
 
+// Returns a span that holds the cycle's time throughout the region. For a cycle that's later than
+// every clue, it's the shortest such span, to the millisecond.
+pub fn Region.times_of(self, cycle: Int) -> Span {
+  var start = earliest_time(@periods, @floors[0], cycle)
+  for floor in @floors { start = max(start, earliest_time(@periods, floor, cycle)) }
+  var end = latest_time(@periods, @ceilings[0], cycle)
+  for ceiling in @ceilings { end = min(end, latest_time(@periods, ceiling, cycle)) }
+  Span { start, end }
+}
+
+fn earliest_time(periods: Periods, floor: Bound, cycle: Int) -> Int {
+  floor.time + least_time(periods, cycle - floor.cycle)
+}
+
+fn latest_time(periods: Periods, ceiling: Bound, cycle: Int) -> Int {
+  ceiling.time - least_time(periods, ceiling.cycle - cycle)
+}
+
+// Returns the least that so many cycles can last, rounded down. Both may be negative.
+fn least_time(periods: Periods, cycles: Int) -> Int {
+  period = if cycles >= 0 { periods.shortest } else { periods.longest }
+  Int((i128(cycles) * period.numerator).floor_div(period.denominator))
+}
+
 // Keeps the periods at which some epoch meets both bounds.
 fn compatible(periods: Periods, floor: Bound, ceiling: Bound) -> Periods? {
   periods.limited(ceiling.cycle - floor.cycle, ceiling.time - floor.time)

@@ -40,6 +40,13 @@ test "a bound that says nothing new isn't kept" {
   expect region.floors.size == 1 and region.ceilings.size == 1
 }
 
+test "a later cycle's time is less certain, and is rounded outward" {
+  region = start(20, 60).after(Clue.seen(span(98, 102)), 3)
+  expect region.times_of(3) == span(98, 102)
+  expect region.times_of(4) == span(130, 137)
+  expect region.times_of(6) == span(195, 205)
+}
+
 type Time = Int where -60 <= it <= 60
 type Length = Int where 0 <= it <= 20
 

@@ -1,0 +1,29 @@
+import ./fraction { Periods }
+import ./solver { Evidence, solve }
+
+fn span(start: Int, end: Int) -> Span { Span { start, end } }
+
+// Its next dimmings are from 197 to 203, and from 295 to 305.
+fn candidate() -> Candidate {
+  periods = Periods.between(90, 110) else panic("the test's range is valid")
+  solve(Evidence { periods, sightings: [span(-1, 1), span(99, 101)], quiet: [] })[0]
+}
+
+test "a dimming is sure, possible or ruled out" {
+  expect Forecast(candidate(), span(190, 210), 0)
+    == Forecast { dimmings: [span(197, 203)], may_stay_quiet: false }
+  expect Forecast(candidate(), span(190, 200), 0)
+    == Forecast { dimmings: [span(197, 203)], may_stay_quiet: true }
+  expect Forecast(candidate(), span(210, 290), 0) == Forecast { dimmings: [], may_stay_quiet: true }
+}
+
+test "a window that's longer than the period can't stay quiet, though no one cycle is sure" {
+  expect Forecast(candidate(), span(198, 304), 0)
+    == Forecast { dimmings: [span(197, 203), span(295, 305)], may_stay_quiet: false }
+}
+
+test "a rough timing at the window's edge agrees with a dimming just outside" {
+  window = span(205, 250)
+  expect Forecast(candidate(), window, 5).agreeing_times(window, 5) == [span(205, 208)]
+  expect Forecast(candidate(), window, 1).agreeing_times(window, 1).is_empty()
+}

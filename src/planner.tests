@@ -1,0 +1,118 @@
+import ./fraction { Periods }
+import ./solver { Evidence, solve }
+
+fn span(start: Int, end: Int) -> Span { Span { start, end } }
+
+fn evidence(shortest: Int, longest: Int, take sightings: List<Span>) -> Evidence {
+  periods = Periods.between(shortest, longest) else panic("the test's range is valid")
+  Evidence { periods, sightings, quiet: [] }
+}
+
+// These have periods near 200, 300 and 600, from `shortest` up.
+fn aliases(shortest: Int) -> List<Candidate> {
+  solve(evidence(shortest, 700, [span(-1, 1), span(599, 601)]))
+}
+
+fn choice(candidates: [Candidate], windows: [Span], precision: Size = 1) -> (Span, Int)? {
+  rating = (try plan(candidates, windows, precision)).rating
+  (rating.window, rating.most_left)
+}
+
+test "the usual precision is the median" {
+  expect usual_precision([span(0, 200), span(0, 2), span(0, 10)]) == 5
+  expect usual_precision([span(0, 10), span(0, 2)]) == 5
+}
+
+test "picks the window in which each candidate does something different" {
+  windows = [span(650, 750), span(780, 820), span(1150, 1250), span(1380, 1520)]
+  expect choice(aliases(190), windows) == (span(1380, 1520), 1)
+  expect choice(aliases(190), windows[..3]) == (span(780, 820), 2)
+}
+
+test "dimmings that are too close for her timing aren't told apart" {
+  expect choice(aliases(190), [span(780, 920)], precision: 40) == (span(780, 920), 1)
+  expect choice(aliases(190), [span(780, 920)], precision: 50) == (span(780, 920), 2)
+}
+
+test "of the windows that settle it, the soonest is picked" {
+  expect choice(aliases(290), [span(1450, 1550), span(850, 950)]) == (span(850, 950), 1)
+}
+
+test "if no window is sure to help, the likeliest is picked" {
+  expect choice(aliases(290), [span(850, 898), span(1450, 1502)]) == (span(1450, 1502), 2)
+}
+
+test "no window is picked if the candidates agree in all of them" {
+  expect choice(aliases(190), [span(650, 750), span(1150, 1250)], precision: 5) is none
+  expect choice(aliases(190), []) is none
+  expect choice([], [span(650, 750)]) is none
+}
+
+test "a lone candidate gets its next dimming" {
+  expect choice(aliases(590), [span(650, 750), span(1750, 1850), span(1150, 1250)])
+    == (span(1150, 1250), 1)
+}
+
+// The model. It adds each possible outcome to the evidence, solves again, and counts how many of
+// the candidates still have a period. Returns the highest count.
+fn most_left_by_solving(given: Evidence, window: Span, precision: Size) -> Int {
+  candidates = solve(given)
+  var outcomes: List<Evidence> = [Evidence { ..given, quiet: given.quiet + [window] }]
+  for time in window.start..=window.end {
+    sighting = span(time - precision, time + precision)
+    outcomes.push(Evidence { ..given, sightings: given.sightings + [sighting] })
+  }
+
+  var most = 0
+  for outcome in outcomes {
+    survivors = solve(outcome)
+    left = candidates.count(candidate => survivors.any(survivor => {
+      survivor.cycles[..candidate.cycles.size] == candidate.cycles
+        and survivor.periods.joined(candidate.periods) is not none
+    }))
+
+    most = max(most, left)
+  }
+
+  most
+}
+
+type Digit = Int where 0 <= it <= 9
+type Start = Int where 80 <= it <= 200
+type Windows = List<(Start, Digit)> where it.size <= 3
+
+test "agrees with solving again after every outcome" (
+  gap: Digit,
+  uncertainty: Digit,
+  quiet_at: Digit?,
+  timing: Digit,
+  starts: Windows,
+) {
+  // Forecasts are rounded to a whole time. With up to 4 cycles between these sightings, and all
+  // that the evidence names being a multiple of 12, there's nothing to round.
+  unit = 12
+  second = 50 + gap
+  var given = evidence(14 * unit, 70 * unit, [
+    span(0, unit * (uncertainty % 3)),
+    span(unit * second, unit * (second + uncertainty / 3)),
+  ])
+  if quiet_at is some(at) {
+    given.quiet.push(span(unit * (10 + 3 * at), unit * (12 + 3 * at)))
+  }
+
+  windows = starts.map(((start, length)) => span(unit * start, unit * (start + 1 + length)))
+  precision = 4 * timing
+  candidates = solve(given)
+
+  counts = windows.map(window => most_left_by_solving(given, window, precision))
+  for index, window in windows {
+    expect rate(forecasts_for(candidates, window, precision), window, precision).most_left
+      == counts[index]
+  }
+
+  if choice(candidates, windows, precision) is some((window, most_left)) {
+    expect windows.has(window) and most_left == counts.min()
+  } else {
+    expect counts.all(count => count == candidates.size)
+  }
+}

@@ -2,21 +2,29 @@
 import cli
 import io
 import system
-import ./logbook { Mistake }
+import time
+import ./logbook { Logbook, Mistake }
+import ./planner
 import ./report
-import ./solver
+import ./solver { Candidate }
 
-// Finds every period that fits scattered timings of a repeating event. A log looks like this:
+// Finds every period that fits scattered timings of a repeating event, and picks the upcoming
+// window that best tells them apart. A log looks like this:
 //
 //     zone Europe/Berlin
 //     period 12h to 10d
 //     seen 2026-03-04 21:30 +- 10m
 //     quiet 2026-03-05 20:00 to 2026-03-06 02:00
+//     nightly 21:00 to 02:30
+//     window 2027-02-01 19:00 to 2027-02-02 06:00
+//
 data Options {
-  log: cli.FileOrDash,  // the log, or - for standard input
+  log: cli.FileOrDash,   // the log, or - for standard input
+  nights: Size = 30,     // how many nights ahead to consider
+  now: time.Timestamp?,  // plan from this time, such as 2027-01-07T12:00:00Z
 }
 
-Options is cli.Cli { log as "LOG" }
+Options is cli.Cli { log as "LOG", now as "--now TIME" }
 
 const exit_nothing_fits: u8 = 1
 const exit_bad_input: u8 = 2
@@ -31,12 +39,22 @@ fn refuse(mistake: Mistake) -> u8 {
   io.report(exit_bad_input, "eclipses: {system.unquoted_line(place + mistake.problem.message)}")
 }
 
+fn advise(log: Logbook, candidates: [Candidate], now: Int, nights: Size) -> Text {
+  windows = log.schedule.upcoming(log.zone, now, nights)
+  plan = planner.plan(candidates, windows, planner.usual_precision(log.evidence.sightings))
+  report.advice(plan, candidates.size, windows.size, log.zone)
+}
+
 fn main() -> u8 {
   options = cli.read<Options>("eclipses") catch e { return cli.report(e) }
   text = read_log(options.log) catch e { return io.report(exit_bad_input, "eclipses: {e}") }
-  log = logbook.parse(text, Clock.now().ms()) catch mistake { return refuse(mistake) }
+  now = (options.now?.moment() else Clock.now()).ms()
+  log = logbook.parse(text, now) catch mistake { return refuse(mistake) }
 
   candidates = solver.solve(log.evidence)
   Console.print(report.candidate_list(log.evidence, candidates).trim_end())
-  if candidates.is_empty() { exit_nothing_fits } else { 0 }
+  if candidates.is_empty() { return exit_nothing_fits }
+
+  Console.print("\n{advise(log, candidates, now, options.nights).trim_end()}")
+  0
 }

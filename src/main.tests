@@ -9,11 +9,13 @@ const two_sightings = """
 
   """
 
+const now = "--now 2020-01-12T12:00:00Z"
+
 fn with_tool(scene: fn()) {
   scenarios.run(main, autostart: false, files: [("star.txt", two_sightings)], scene)
 }
 
-test "lists the candidates" with scenarios {
+test "lists the candidates, and picks a window" with scenarios {
   with_tool(() => {
     expected = """
       3 candidates fit 2 sightings and 0 quiet stretches.
@@ -23,9 +25,83 @@ test "lists the candidates" with scenarios {
       2  4.9791666 to 5.0208334   239/48 to 241/48  0 2
       3  9.9583333 to 10.0416667  239/24 to 241/24  0 1
 
+      Best of 30 upcoming windows: 2020-01-16 20:00 to 2020-01-17 04:00 UTC
+      Whether you see no dimming or time one to +- 30m, at most 2 of these 3 will be left.
+
+      #2  dims  2020-01-16 21:00 to 23:00 UTC
+      No dimming for #1, #3.
+
       """
-    expect run_command("star.txt") == CommandResult { stdout: expected }
-    expect run_command("-", input: two_sightings) == CommandResult { stdout: expected }
+    expect run_command("star.txt {now}") == CommandResult { stdout: expected }
+    expect run_command("- {now}", input: two_sightings) == CommandResult { stdout: expected }
+  })
+}
+
+// Returns what follows the list of candidates.
+fn advice_for(log: Str, options: Str = "") -> Text {
+  ran = run_command("- {now} {options}", input: log)
+  expect ran.exit_code == 0
+  ran.stdout.split_text("\n\n").list()[2..].join("\n\n")
+}
+
+test "a window can settle it" with scenarios {
+  with_tool(() => {
+    expect advice_for(two_sightings + "window 2020-01-15 00:00 to 2020-01-17 04:00") == """
+      Best of 1 upcoming window: 2020-01-15 00:00 to 2020-01-17 04:00 UTC
+      Whether you see no dimming or time one to +- 30m, at most 1 of these 3 will be left.
+
+      #1  dims  2020-01-15 05:10 to 06:50 UTC
+      #2  dims  2020-01-16 21:00 to 23:00 UTC
+      No dimming for #3.
+
+      """
+  })
+}
+
+test "says when a window isn't sure to help" with scenarios {
+  with_tool(() => {
+    expect advice_for(two_sightings + "nightly 20:00 to 22:00", "--nights 5") == """
+      Best of 5 upcoming windows: 2020-01-16 20:00 to 22:00 UTC
+      No window is sure to rule out a candidate, but this one has the best chance.
+
+      #2  may dim  2020-01-16 21:00 to 22:00 UTC
+      No dimming for #1, #3.
+
+      """
+  })
+}
+
+test "says when no window is worth watching" with scenarios {
+  with_tool(() => {
+    expect advice_for(two_sightings, "--nights 2")
+      == "Of 2 upcoming windows, none is likely to tell the candidates apart. "
+        + "Add a `window` line, or raise --nights.\n"
+    expect advice_for(two_sightings + "window 2020-01-02 00:00 to 2020-01-03 00:00")
+      == "There's no upcoming window. Add a `window` or `nightly` line.\n"
+  })
+}
+
+test "a lone candidate gets its next dimming" with scenarios {
+  with_tool(() => {
+    log = two_sightings.replace("3d to", "8d to")
+    expect advice_for(log) == """
+      Best of 30 upcoming windows: 2020-01-21 20:00 to 2020-01-22 04:00 UTC
+      There's only one candidate, and another timing may narrow it.
+
+      #1  dims  2020-01-21 20:30 to 23:30 UTC
+
+      """
+    expect advice_for(log, "--nights 3").starts_with("Of 3 upcoming windows, none has a dimming.")
+  })
+}
+
+test "a long forecast is cut short, and says so" with scenarios {
+  with_tool(() => {
+    log = two_sightings.replace("3d to", "2h to") + "window 2020-01-12 20:00 to 2020-01-12 22:00"
+    lines = advice_for(log).lines()
+    expect lines.size == 17
+    expect lines[15].starts_with("and ") and lines[15].ends_with(" more")
+    expect lines[16].starts_with("No dimming for ") and lines[16].ends_with(" candidates.")
   })
 }
 

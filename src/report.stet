@@ -1,10 +1,17 @@
 // Puts the answers into words.
 import unicode
+import zone { Zone }
 import ./fraction { Fraction }
+import ./planner { Plan }
 import ./solver { Candidate, Evidence }
+import ./span { Span }
 
+const minute = 60_000
 const day = 86_400_000
 const decimal_places = 7
+
+// The advice comes last, and is kept short so that it stays on the screen after a long list.
+const most_predictions_shown = 12
 
 pub fn candidate_list(evidence: Evidence, candidates: [Candidate]) -> Text {
   sightings = evidence.sightings.size.with_noun("sighting", "sightings")
@@ -45,4 +52,94 @@ fn decimal_days(period: Fraction, rounding: Round) -> Text {
   units = (i128(period.numerator) * scale).div_round(i128(period.denominator) * day, rounding)
     else panic("the divisor is positive")
   "{units / scale}.{Int(units % scale).zero_pad(decimal_places)}"
+}
+
+// `plan` is the best of `window_count` windows, or none if none was worth watching.
+pub fn advice(plan: Plan?, candidate_count: Int, window_count: Int, local_zone: Zone) -> Text {
+  windows = window_count.with_noun("upcoming window", "upcoming windows")
+  if window_count == 0 {
+    return "There's no upcoming window. Add a `window` or `nightly` line.\n"
+  }
+
+  chosen = plan else {
+    finding = if candidate_count == 1 {
+      "has a dimming"
+    } else {
+      "is likely to tell the candidates apart"
+    }
+
+    return "Of {windows}, none {finding}. Add a `window` line, or raise --nights.\n"
+  }
+
+  window = chosen.rating.window
+  "Best of {windows}: {stretch_text(window, local_zone)}\n{outlook(chosen)}\n\n"
+    + predictions(chosen, local_zone)
+}
+
+fn outlook(plan: Plan) -> Text {
+  count = plan.forecasts.size
+  if count == 1 {
+    return "There's only one candidate, and another timing may narrow it."
+  }
+
+  if plan.rating.most_left == count {
+    return "No window is sure to rule out a candidate, but this one has the best chance."
+  }
+
+  most_left = plan.rating.most_left.with_commas()
+  "Whether you see no dimming or time one to +- {length_text(plan.precision)}, "
+    + "at most {most_left} of these {count.with_commas()} will be left."
+}
+
+fn length_text(length: Size) -> Text {
+  if length % minute == 0 { "{length / minute}m" } else { "{Duration.from_ms(length)}" }
+}
+
+fn predictions(plan: Plan, local_zone: Zone) -> Text {
+  window = plan.rating.window
+  var dimmings = List<(Span, Int)>(), absent = List<Int>()
+  for index, forecast in plan.forecasts {
+    inside = forecast.dimmings.filter_map(times => times.overlap(window))
+    if inside.is_empty() { absent.push(index) }
+    for times in inside { dimmings.push((times, index)) }
+  }
+
+  dimmings.sort_by(((times, _)) => times.start)
+  var rows = List<List<Text>>()
+  for (times, index) in dimmings.first_items(most_predictions_shown) {
+    forecast = plan.forecasts[index]
+
+    // If there are several spans, all that's known is that a dimming comes in one of them.
+    is_sure = not forecast.may_stay_quiet and forecast.dimmings.size == 1
+    verb = if is_sure { "dims" } else { "may dim" }
+    rows.push(["#{index + 1}", verb, stretch_text(to_whole_minutes(times), local_zone)])
+  }
+
+  var text = unicode.format_table(rows, [:right])
+  if dimmings.size > rows.size {
+    text.add("and {(dimmings.size - rows.size).with_commas()} more\n")
+  }
+
+  if absent.size > most_predictions_shown {
+    text.add("No dimming for {absent.size.with_commas()} candidates.\n")
+  } else if not absent.is_empty() {
+    text.add("No dimming for {absent.map(index => "#{index + 1}").join(", ")}.\n")
+  }
+
+  text
+}
+
+fn to_whole_minutes(times: Span) -> Span {
+  Span { start: times.start.floor_div(minute) * minute, end: times.end.ceil_div(minute) * minute }
+}
+
+// Leaves out the end's date if it's the same as the start's, and names the zone once if it can.
+fn stretch_text(stretch: Span, local_zone: Zone) -> Text {
+  start = Moment.from_ms(stretch.start)
+  end = Moment.from_ms(stretch.end)
+  is_same_day = local_zone.to_local(start).date == local_zone.to_local(end).date
+  is_same_offset = local_zone.offset_at(start) == local_zone.offset_at(end)
+  from = local_zone.format(if is_same_offset { "%F %R" } else { "%F %R %Z" }, start)
+  to = local_zone.format(if is_same_day { "%R %Z" } else { "%F %R %Z" }, end)
+  "{from} to {to}"
 }

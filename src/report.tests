@@ -1,3 +1,6 @@
+import time
+import tzdata
+
 test "an exact period is in lowest terms" {
   expect exact_days(Fraction { numerator: 6 * day, denominator: 3 }) == "2"
   expect exact_days(Fraction { numerator: 15 * day, denominator: 18 }) == "5/6"
@@ -18,4 +21,11 @@ test "decimals are rounded in the direction that's asked for" {
   expect decimal_days(third, :floor) == "0.3333333"
   expect decimal_days(third, :ceiling) == "0.3333334"
   expect decimal_days(Fraction { numerator: 12 * day }, :ceiling) == "12.0000000"
+}
+
+test "a stretch names both offsets if the clocks change in it" {
+  berlin = tzdata.load("Europe/Berlin") else panic("that's a zone")
+  start = (time.parse("2026-10-25T00:30:00Z") else panic("that's a time")).ms()
+  expect stretch_text(Span { start, end: start + 60 * minute }, berlin)
+    == "2026-10-25 02:30 CEST to 02:30 CET"
 }

@@ -24,6 +24,10 @@ pub fn Forecast.new(candidate: Candidate, window: Span, precision: Size) -> Fore
   Forecast { dimmings: joined(dimmings), may_stay_quiet }
 }
 
+pub fn Forecast.dimmings_in(self, window: Span) -> List<Span> {
+  @dimmings.filter_map(times => times.overlap(window))
+}
+
 // Returns the times in the window at which a sighting would leave the candidate standing.
 pub fn Forecast.agreeing_times(self, window: Span, precision: Size) -> List<Span> {
   joined(@dimmings.filter_map(times => times.widened(precision).overlap(window)))

@@ -29,6 +29,11 @@ Options is cli.Cli { log as "LOG", now as "--now TIME" }
 const exit_nothing_fits: u8 = 1
 const exit_bad_input: u8 = 2
 
+const vague_warning = """
+  eclipses: warning: an uncertainty is half the shortest period or more, so there may be a huge
+  number of candidates. If this takes too long, stop it and raise the shortest period.
+  """
+
 fn read_log(log: cli.FileOrDash) -> Text {
   // Bytes that aren't UTF-8 do no harm in a comment, and anywhere else their line is refused.
   io.reader_or_stdin(log.path()).read_all().utf8_lossy()
@@ -41,7 +46,7 @@ fn refuse(mistake: Mistake) -> u8 {
 
 fn advise(log: Logbook, candidates: [Candidate], now: Int, nights: Size) -> Text {
   windows = log.schedule.upcoming(log.zone, now, nights)
-  plan = planner.plan(candidates, windows, planner.usual_precision(log.evidence.sightings))
+  plan = planner.best_plan(candidates, windows, planner.usual_precision(log.evidence.sightings))
   report.advice(plan, candidates.size, windows.size, log.zone)
 }
 
@@ -51,6 +56,7 @@ fn main() -> u8 {
   now = (options.now?.moment() else Clock.now()).ms()
   log = logbook.parse(text, now) catch mistake { return refuse(mistake) }
 
+  if log.evidence.has_vague_sighting() { io.print_error(vague_warning) }
   candidates = solver.solve(log.evidence)
   Console.print(report.candidate_list(log.evidence, candidates).trim_end())
   if candidates.is_empty() { return exit_nothing_fits }

@@ -117,6 +117,14 @@ test "says so if nothing fits" with scenarios {
   })
 }
 
+test "warns of a sighting that's too vague for the range, and still answers" with scenarios {
+  with_tool(() => {
+    ran = run_command("- {now}", input: two_sightings + "seen 2020-01-05 00:00 +- 36h")
+    expect ran.exit_code == 0 and ran.stdout.starts_with("1 candidate fits 3 sightings")
+    expect ran.stderr == "{vague_warning}\n"
+  })
+}
+
 fn refusal(message: Str) -> CommandResult {
   CommandResult { exit_code: 2, stderr: "eclipses: {message}\n" }
 }

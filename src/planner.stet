@@ -4,13 +4,9 @@ import ./forecast { Forecast }
 import ./solver { Candidate }
 import ./span { Span }
 
-// `most_left` is how many candidates the unluckiest outcome leaves. `promise` only breaks ties, and
-// estimates how many a sighting would rule out, weighted by the chance of one.
-pub data Rating { window: Span, most_left: Int, promise: F64 }
-
-// `precision` is the uncertainty that's expected of her next timing. There's a forecast for each
-// candidate.
-pub data Plan { rating: Rating, precision: Size, forecasts: List<Forecast> }
+// `most_left` is how many candidates the unluckiest outcome leaves, if her timing is uncertain by
+// `precision`. There's a forecast for each candidate.
+pub data Plan { window: Span, precision: Size, most_left: Int, forecasts: List<Forecast> }
 
 // Returns the median uncertainty of the sightings, or the larger of the two middle ones.
 pub fn usual_precision(sightings: [Span]) -> Size {
@@ -21,63 +17,69 @@ pub fn usual_precision(sightings: [Span]) -> Size {
 
 // Returns none if no window is worth watching. If there's just one candidate, this picks the first
 // window in which it may dim.
-pub fn plan(candidates: [Candidate], windows: [Span], precision: Size) -> Plan? {
-  ratings =
-    windows.map(window => rate(forecasts_for(candidates, window, precision), window, precision))
-  rating = try best(ratings, candidates.size)
-  Plan { rating, precision, forecasts: forecasts_for(candidates, rating.window, precision) }
-}
+pub fn best_plan(candidates: [Candidate], windows: [Span], precision: Size) -> Plan? {
+  // Only the counts are kept, since every window's forecasts would take a lot of memory.
+  counts = windows.map(window => Plan(candidates, window, precision).most_left)
+  fewest = try counts.min()
 
-fn forecasts_for(candidates: [Candidate], window: Span, precision: Size) -> List<Forecast> {
-  candidates.map(candidate => Forecast(candidate, window, precision))
-}
-
-fn best(ratings: [Rating], candidate_count: Int) -> Rating? {
-  var chosen: Rating? = none
-  for rating in ratings {
-    is_useful = rating.most_left < candidate_count or rating.promise > 0.0
-    if is_useful and (chosen is not some(other) or rating.beats(other)) { chosen = rating }
-  }
-
-  chosen
-}
-
-fn Rating.beats(self, other: Rating) -> Bool {
-  if @most_left != other.most_left { return @most_left < other.most_left }
-
-  // Once a window is sure to settle the question, only being sooner can improve on it.
-  if @most_left > 1 and @promise != other.promise { return @promise > other.promise }
-  @window.start < other.window.start
-}
-
-fn rate(forecasts: [Forecast], window: Span, precision: Size) -> Rating {
-  agreeing = Coverage(forecasts.flat_map(forecast => forecast.agreeing_times(window, precision)))
-  left_by_quiet = forecasts.count(forecast => forecast.may_stay_quiet)
-
-  var promise = 0.0
-  for forecast in forecasts {
-    for times in forecast.dimmings {
-      inside = times.overlap(window) else continue
-      chance = F64(inside.length() + 1) / F64(times.length() + 1)
-      samples = [inside.start, inside.start + inside.length() / 2, inside.end]
-      ruled_out = samples.sum(time => forecasts.size - agreeing.count_at(time))
-
-      // A lone candidate has no rivals to rule out, and any sighting is welcome.
-      promise += if forecasts.size == 1 { chance } else { chance * F64(ruled_out) }
+  var best: Plan? = none, best_promise = 0.0
+  for index, window in windows {
+    if counts[index] != fewest { continue }
+    plan = Plan(candidates, window, precision)
+    promise = plan.promise()
+    if promise == 0.0 and fewest == candidates.size { continue }
+    if best is not some(other) or (-promise, window.start) < (-best_promise, other.window.start) {
+      best = plan
+      best_promise = promise
     }
   }
 
-  Rating { window, most_left: max(left_by_quiet, agreeing.peak()), promise }
+  best
+}
+
+fn Plan.new(candidates: [Candidate], window: Span, precision: Size) -> Plan {
+  forecasts = candidates.map(candidate => Forecast(candidate, window, precision))
+  left_by_quiet = forecasts.count(forecast => forecast.may_stay_quiet)
+  left_by_sighting = agreement(forecasts, window, precision).peak()
+  Plan { window, precision, most_left: max(left_by_quiet, left_by_sighting), forecasts }
+}
+
+// Breaks ties. It estimates how many candidates a sighting would rule out, weighted by the chance
+// of one.
+fn Plan.promise(self) -> F64 {
+  // If only one can be left, then any window with a dimming is as good as another.
+  if @most_left == 1 {
+    may_dim = @forecasts.any(forecast => not forecast.dimmings_in(@window).is_empty())
+    return if may_dim { 1.0 } else { 0.0 }
+  }
+
+  agreeing = agreement(@forecasts, @window, @precision)
+  var total = 0.0
+  for forecast in @forecasts {
+    for times in forecast.dimmings {
+      inside = times.overlap(@window) else continue
+      chance = F64(inside.length() + 1) / F64(times.length() + 1)
+      samples = [inside.start, inside.start + inside.length() / 2, inside.end]
+      total += chance * F64(samples.sum(time => @forecasts.size - agreeing.count_at(time)))
+    }
+  }
+
+  total
+}
+
+// Its count at a time is how many candidates a sighting at that time would leave.
+fn agreement(forecasts: [Forecast], window: Span, precision: Size) -> Coverage {
+  Coverage(forecasts.flat_map(forecast => forecast.agreeing_times(window, precision)))
 }
 
 // Counts how many of some spans hold a time. Each list is sorted by itself.
 type Coverage { starts: List<Int>, ends: List<Int> }
 
 fn Coverage.new(spans: [Span]) -> Coverage {
-  Coverage {
-    starts: spans.map(each => each.start).sorted(),
-    ends: spans.map(each => each.end).sorted(),
-  }
+  var starts = spans.map(each => each.start), ends = spans.map(each => each.end)
+  starts.sort_by_int(start => start)
+  ends.sort_by_int(end => end)
+  Coverage { starts, ends }
 }
 
 fn Coverage.count_at(self, time: Int) -> Int {
@@ -85,4 +87,12 @@ fn Coverage.count_at(self, time: Int) -> Int {
 }
 
 // The count only rises where a span starts.
-fn Coverage.peak(self) -> Int { @starts.map(start => @count_at(start)).max() else 0 }
+fn Coverage.peak(self) -> Int {
+  var peak = 0, ended = 0
+  for index, start in @starts {
+    while @ends[ended] < start { ended += 1 }
+    peak = max(peak, index + 1 - ended)
+  }
+
+  peak
+}

@@ -14,8 +14,8 @@ fn aliases(shortest: Int) -> List<Candidate> {
 }
 
 fn choice(candidates: [Candidate], windows: [Span], precision: Size = 1) -> (Span, Int)? {
-  rating = (try plan(candidates, windows, precision)).rating
-  (rating.window, rating.most_left)
+  plan = try best_plan(candidates, windows, precision)
+  (plan.window, plan.most_left)
 }
 
 test "the usual precision is the median" {
@@ -106,8 +106,7 @@ test "agrees with solving again after every outcome" (
 
   counts = windows.map(window => most_left_by_solving(given, window, precision))
   for index, window in windows {
-    expect rate(forecasts_for(candidates, window, precision), window, precision).most_left
-      == counts[index]
+    expect Plan(candidates, window, precision).most_left == counts[index]
   }
 
   if choice(candidates, windows, precision) is some((window, most_left)) {

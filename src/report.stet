@@ -71,7 +71,7 @@ pub fn advice(plan: Plan?, candidate_count: Int, window_count: Int, local_zone: 
     return "Of {windows}, none {finding}. Add a `window` line, or raise --nights.\n"
   }
 
-  window = chosen.rating.window
+  window = chosen.window
   "Best of {windows}: {stretch_text(window, local_zone)}\n{outlook(chosen)}\n\n"
     + predictions(chosen, local_zone)
 }
@@ -82,11 +82,11 @@ fn outlook(plan: Plan) -> Text {
     return "There's only one candidate, and another timing may narrow it."
   }
 
-  if plan.rating.most_left == count {
+  if plan.most_left == count {
     return "No window is sure to rule out a candidate, but this one has the best chance."
   }
 
-  most_left = plan.rating.most_left.with_commas()
+  most_left = plan.most_left.with_commas()
   "Whether you see no dimming or time one to +- {length_text(plan.precision)}, "
     + "at most {most_left} of these {count.with_commas()} will be left."
 }
@@ -96,10 +96,10 @@ fn length_text(length: Size) -> Text {
 }
 
 fn predictions(plan: Plan, local_zone: Zone) -> Text {
-  window = plan.rating.window
+  window = plan.window
   var dimmings = List<(Span, Int)>(), absent = List<Int>()
   for index, forecast in plan.forecasts {
-    inside = forecast.dimmings.filter_map(times => times.overlap(window))
+    inside = forecast.dimmings_in(window)
     if inside.is_empty() { absent.push(index) }
     for times in inside { dimmings.push((times, index)) }
   }

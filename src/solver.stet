@@ -1,5 +1,5 @@
 // Finds every period that fits the evidence, by trying each possible cycle number for each clue.
-import ./fraction { Periods }
+import ./fraction { Fraction, Periods }
 import ./region { Clue, Region }
 import ./span { Span }
 
@@ -16,8 +16,9 @@ data Branch { cycles: List<Int>, region: Region }
 
 // Returns the candidates, with the shortest period first.
 pub fn solve(evidence: Evidence) -> List<Candidate> {
+  periods = evidence.periods_to_search() else return []
   var branches: List<Branch> = [
-    Branch { cycles: [0], region: Region(evidence.periods, evidence.sightings[0]) },
+    Branch { cycles: [0], region: Region(periods, evidence.sightings[0]) },
   ]
   for index in 1..evidence.sightings.size {
     branches = after_sighting(branches, evidence.sightings[index])
@@ -28,6 +29,21 @@ pub fn solve(evidence: Evidence) -> List<Candidate> {
   var candidates = gathered(branches)
   candidates.sort_with((a, b) => a.periods.shortest.is_below(b.periods.shortest))
   candidates
+}
+
+// No period can be shorter than a quiet stretch. The search would find that out by itself, but
+// short periods are most of its work.
+fn Evidence.periods_to_search(self) -> Periods? {
+  var periods = @periods
+  for stretch in @quiet { periods = try periods.limited(-1, -stretch.length()) }
+  periods
+}
+
+// Says whether a sighting is so uncertain that a whole period fits in it. It then has several
+// possible cycle numbers at one period, and each such sighting multiplies the candidates.
+pub fn Evidence.has_vague_sighting(self) -> Bool {
+  periods = @periods_to_search() else return false
+  @sightings.any(sighting => periods.shortest.is_at_most(Fraction { numerator: sighting.length() }))
 }
 
 fn after_sighting(branches: [Branch], sighting: Span) -> List<Branch> {

@@ -1,5 +1,3 @@
-import ./fraction { Fraction }
-
 fn spans(pairs: [(Int, Int)]) -> List<Span> { pairs.map(((start, end)) => Span { start, end }) }
 
 fn evidence(shortest: Int, longest: Int, seen: [(Int, Int)], quiet: [(Int, Int)] = []) -> Evidence {
@@ -41,6 +39,18 @@ test "two timings of one dimming share its cycle" {
 
 test "a sighting in the middle of a quiet stretch leaves nothing" {
   expect describe(evidence(40, 60, [(0, 4)], [(-1, 5)])).is_empty()
+}
+
+test "periods that are shorter than a quiet stretch aren't searched" {
+  far = 1_000_000_000_000
+  expect describe(evidence(1, far, [(0, 0), (far, far)], [(1, far - 1)]))
+    == ["{far}/1 to {far}/1 at [0, 1]"]
+}
+
+test "a sighting is vague if a period that's still possible fits in it" {
+  expect evidence(10, 60, [(0, 0), (90, 100)]).has_vague_sighting()
+  expect not evidence(11, 60, [(0, 0), (90, 100)]).has_vague_sighting()
+  expect not evidence(10, 60, [(0, 0), (90, 100)], [(20, 31)]).has_vague_sighting()
 }
 
 // The model. It lists each numbering of the sightings that fits one period. In units of

@@ -15,6 +15,18 @@ pub fn Fraction.is_below(self, other: Fraction) -> Bool { not other.is_at_most(s
 pub data Periods { shortest: Fraction, longest: Fraction }
   where shortest.numerator > 0 and longest.numerator > 0 and shortest.is_at_most(longest)
 
+// Any period at all, for claims. Its parts may be of any size.
+pub spec data Period { numerator: Int, denominator: Int } where denominator > 0
+
+pub spec fn Periods.holds(self, period: Period) -> Bool {
+  @shortest.numerator * period.denominator <= period.numerator * @shortest.denominator
+    and period.numerator * @longest.denominator <= @longest.numerator * period.denominator
+}
+
+pub spec fn Period.fits_within(self, cycles: Int, time: Int) -> Bool {
+  cycles * @numerator <= time * @denominator
+}
+
 // Returns none unless 0 < shortest <= longest.
 pub fn Periods.between(shortest: Int, longest: Int) -> Periods? {
   if not (0 < shortest <= longest) { return none }
@@ -23,6 +35,11 @@ pub fn Periods.between(shortest: Int, longest: Int) -> Periods? {
 
 // Keeps the periods for which `cycles` of them last at most `time`. Either may be negative.
 pub fn Periods.limited(self, cycles: Int, time: Int) -> Periods? {
+  claim every period: Period {
+    (result is some(kept) and kept.holds(period))
+      == (@holds(period) and period.fits_within(cycles, time))
+  }
+
   if cycles == 0 {
     return if time >= 0 { self } else { none }
   }
@@ -42,6 +59,12 @@ pub fn Periods.limited(self, cycles: Int, time: Int) -> Periods? {
 
 // Returns the periods that are in either interval, or none if there's a gap between the two.
 pub fn Periods.joined(self, other: Periods) -> Periods? {
+  claim if result is some(both) {
+    every period: Period {
+      both.holds(period) == (@holds(period) or other.holds(period))
+    }
+  }
+
   if @longest.is_below(other.shortest) or other.longest.is_below(@shortest) { return none }
   Periods {
     shortest: if @shortest.is_at_most(other.shortest) { @shortest } else { other.shortest },

@@ -15,10 +15,21 @@ pub fn Span.overlap(self, other: Span) -> Span? {
   if start <= end { Span { start, end } } else { none }
 }
 
+// Says whether one of the spans holds the whole millisecond that starts at `time`.
+pub spec fn covers(spans: [Span], time: Int) -> Bool {
+  any span in spans { span.start <= time < span.end }
+}
+
 // Joins the spans that overlap or touch, and returns them in order.
 pub fn joined(spans: [Span]) -> List<Span> {
+  // No gap between two spans is ever bridged, and no time is lost.
+  claim every time: Int { covers(result, time) == covers(spans, time) }
+
   var runs = List<Span>()
-  for span in spans.sorted_by(each => each.start) {
+  sorted = spans.sorted_by(each => each.start)
+  for done, span in sorted {
+    invariant every time: Int { covers(runs, time) == covers(sorted[..done], time) }
+
     if runs.last() is some(last) and last.overlap(span) is not none {
       runs[runs.size - 1] = Span {
         start: min(last.start, span.start),

@@ -57,6 +57,22 @@ pub fn Periods.limited(self, cycles: Int, time: Int) -> Periods? {
   }
 }
 
+// Says whether `limited` would keep them all.
+pub fn Periods.all_fit_within(self, cycles: Int, time: Int) -> Bool {
+  claim if result {
+    every period: Period {
+      if @holds(period) { period.fits_within(cycles, time) }
+    }
+  }
+
+  if cycles == 0 { return time >= 0 }
+  if cycles > 0 {
+    return @longest.is_at_most(Fraction { numerator: time, denominator: cycles })
+  }
+
+  Fraction { numerator: -time, denominator: -cycles }.is_at_most(@shortest)
+}
+
 // Returns the periods that are in either interval, or none if there's a gap between the two.
 pub fn Periods.joined(self, other: Periods) -> Periods? {
   claim if result is some(both) {

@@ -1,7 +1,8 @@
 // If a star dims at `epoch + cycle * period` for each whole `cycle`, then all that's known about it
 // is that certain cycles came no earlier, or no later, than certain times. Each such bound is a
 // straight line in the plane of epochs and periods, so those that fit form a convex region.
-import ./fraction { Fraction, Periods }
+import ./ephemeris { Cycle, Ephemeris }
+import ./fraction { Period, Periods }
 import ./span { Span }
 
 data Bound { cycle: Int, time: Int }
@@ -10,10 +11,37 @@ data Bound { cycle: Int, time: Int }
 // each such pair is a limit on the period alone. `periods` is what those limits leave.
 pub type Region { pub readonly periods: Periods, floors: List<Bound>, ceilings: List<Bound> }
   where floors.size > 0 and ceilings.size > 0
+  claim every period: Period {
+    if @periods.holds(period) {
+      every floor in @floors {
+        every ceiling in @ceilings { in_order(period, floor, ceiling) }
+      }
+    }
+  }
+
+// Says that, at this period, `a` stands for an epoch that's no later than `b`'s.
+spec fn in_order(period: Period, a: Bound, b: Bound) -> Bool {
+  epoch_of(period, a) <= epoch_of(period, b)
+}
+
+// Returns the epoch that puts the bound's cycle exactly at its time.
+spec fn epoch_of(period: Period, bound: Bound) -> Int {
+  bound.time * period.denominator - bound.cycle * period.numerator
+}
+
+pub spec fn Region.holds(self, star: Ephemeris) -> Bool {
+  @periods.holds(star.period)
+    and every floor in @floors { star.lateness(floor.cycle, floor.time) >= 0 }
+    and every ceiling in @ceilings { star.lateness(ceiling.cycle, ceiling.time) <= 0 }
+}
 
 // Says that some cycle came at or after `not_before`, and that the one `back` cycles earlier came
 // at or before `not_after`. Which cycle that was is unknown.
 pub data Clue { not_before: Int, not_after: Int, back: Int }
+
+pub spec fn Clue.is_met(self, star: Ephemeris, cycle: Int) -> Bool {
+  star.lateness(cycle, @not_before) >= 0 and star.lateness(cycle - @back, @not_after) <= 0
+}
 
 // A dimming fell in the span.
 pub fn Clue.seen(span: Span) -> Clue {
@@ -27,6 +55,10 @@ pub fn Clue.quiet(span: Span) -> Clue {
 
 // Starts with all of `periods`, and with cycle 0 somewhere in `first`.
 pub fn Region.new(periods: Periods, first: Span) -> Region {
+  claim every star: Ephemeris {
+    result.holds(star) == (periods.holds(star.period) and star.dims_in(first, 0))
+  }
+
   Region {
     periods,
     floors: [Bound { cycle: 0, time: first.start }],
@@ -38,9 +70,31 @@ pub data Part { cycle: Int, region: Region }
 
 // Returns the parts of the region that meet the clue, one for each cycle that can meet it.
 pub fn Region.split(self, clue: Clue) -> List<Part> {
+  claim every part in result {
+    every star: Ephemeris {
+      part.region.holds(star) == (@holds(star) and clue.is_met(star, part.cycle))
+    }
+  }
+
+  claim every star: Ephemeris {
+    every cycle: Cycle {
+      if @holds(star) and clue.is_met(star, cycle.number) {
+        any part in result { part.cycle == cycle.number }
+      }
+    }
+  }
+
   (first, last) = @cycles_for(clue)
   var parts = List<Part>()
   for cycle in first..last + 1 {
+    invariant every star: Ephemeris {
+      every tried: Cycle {
+        if first <= tried.number < cycle and @holds(star) and clue.is_met(star, tried.number) {
+          any part in parts { part.cycle == tried.number }
+        }
+      }
+    }
+
     if @narrowed(clue, cycle) is some(region) { parts.push(Part { cycle, region }) }
   }
 
@@ -49,6 +103,12 @@ pub fn Region.split(self, clue: Clue) -> List<Part> {
 
 // Returns the first and last cycle that's worth trying for the clue. No other can meet it.
 pub fn Region.cycles_for(self, clue: Clue) -> (Int, Int) {
+  claim every star: Ephemeris {
+    every cycle: Cycle {
+      if @holds(star) and clue.is_met(star, cycle.number) { result.0 <= cycle.number <= result.1 }
+    }
+  }
+
   floor = @floors[0]
   ceiling = @ceilings[0]
   fewest = fewest_cycles(@periods, clue.not_before - ceiling.time)
@@ -58,17 +118,25 @@ pub fn Region.cycles_for(self, clue: Clue) -> (Int, Int) {
 
 // Returns the lowest number of cycles, perhaps negative, that can last at least `time`.
 fn fewest_cycles(periods: Periods, time: Int) -> Int {
+  claim every period: Period {
+    if periods.holds(period) { (result - 1) * period.numerator < time * period.denominator }
+  }
+
   period = if time >= 0 { periods.longest } else { periods.shortest }
   Int(-(i128(-time) * period.denominator).floor_div(period.numerator))
 }
 
 // Returns the part of the region in which `cycle` meets the clue, or none if there's no such part.
 pub fn Region.narrowed(self, clue: Clue, cycle: Int) -> Region? {
+  claim every star: Ephemeris {
+    (result is some(part) and part.holds(star)) == (@holds(star) and clue.is_met(star, cycle))
+  }
+
   floor = Bound { cycle, time: clue.not_before }
   ceiling = Bound { cycle: cycle - clue.back, time: clue.not_after }
   var periods = try compatible(@periods, floor, ceiling)
-  for other in @ceilings { periods = try compatible(periods, floor, other) }
-  for other in @floors { periods = try compatible(periods, other, ceiling) }
+  periods = try below_all(periods, floor, @ceilings)
+  periods = try above_all(periods, @floors, ceiling)
 
   // Most quiet stretches are far from any dimming, and keeping their bounds would slow each later
   // step.
@@ -102,14 +170,80 @@ fn least_time(periods: Periods, cycles: Int) -> Int {
   Int((i128(cycles) * period.numerator).floor_div(period.denominator))
 }
 
+fn below_all(periods: Periods, floor: Bound, ceilings: [Bound]) -> Periods? {
+  claim every period: Period {
+    (result is some(kept) and kept.holds(period))
+      == (periods.holds(period) and every ceiling in ceilings { in_order(period, floor, ceiling) })
+  }
+
+  var left = periods
+  for done, ceiling in ceilings {
+    invariant every period: Period {
+      left.holds(period)
+        == (periods.holds(period)
+          and every each in ceilings[..done] { in_order(period, floor, each) })
+    }
+
+    left = try compatible(left, floor, ceiling)
+  }
+
+  left
+}
+
+fn above_all(periods: Periods, floors: [Bound], ceiling: Bound) -> Periods? {
+  claim every period: Period {
+    (result is some(kept) and kept.holds(period))
+      == (periods.holds(period) and every floor in floors { in_order(period, floor, ceiling) })
+  }
+
+  var left = periods
+  for done, floor in floors {
+    invariant every period: Period {
+      left.holds(period)
+        == (periods.holds(period)
+          and every each in floors[..done] { in_order(period, each, ceiling) })
+    }
+
+    left = try compatible(left, floor, ceiling)
+  }
+
+  left
+}
+
 // Keeps the periods at which some epoch meets both bounds.
 fn compatible(periods: Periods, floor: Bound, ceiling: Bound) -> Periods? {
+  claim every period: Period {
+    (result is some(kept) and kept.holds(period))
+      == (periods.holds(period) and in_order(period, floor, ceiling))
+  }
+
   periods.limited(ceiling.cycle - floor.cycle, ceiling.time - floor.time)
 }
 
-// Says whether, at each of the periods, `a` stands for an epoch that's no later than `b`'s.
+// Says whether the two bounds are in order at each of the periods.
 fn is_never_later(periods: Periods, a: Bound, b: Bound) -> Bool {
-  cycles = b.cycle - a.cycle
-  period = if cycles >= 0 { periods.longest } else { periods.shortest }
-  i128(cycles) * period.numerator <= i128(b.time - a.time) * period.denominator
+  claim if result {
+    every period: Period {
+      if periods.holds(period) { in_order(period, a, b) }
+    }
+  }
+
+  periods.all_fit_within(b.cycle - a.cycle, b.time - a.time)
+}
+
+// Each of a region's periods really does fit, with some epoch.
+pub proof fn has_epoch(region: Region, period: Period) {
+  require region.periods.holds(period)
+  claim any star: Ephemeris { star.period == period and region.holds(star) }
+
+  prove region.holds(Ephemeris { epoch: latest_epoch(period, region.floors), period })
+}
+
+spec fn latest_epoch(period: Period, floors: [Bound]) -> Int {
+  require floors.size > 0
+  claim every floor in floors { epoch_of(period, floor) <= result }
+  claim any floor in floors { epoch_of(period, floor) == result }
+
+  last = epoch_of(period, floors[floors.size - 1])
+  if floors.size == 1 { last } else { max(last, latest_epoch(period, floors[..floors.size - 1])) }
 }

@@ -1,0 +1,26 @@
+// The words in which the solver's claims are stated. None of this is built into the program.
+import ./fraction { Period }
+import ./span { Span }
+
+// One way that the star might behave. Cycle n dims at (epoch + n * numerator) / denominator, so
+// the epoch and the period can be any two fractions.
+pub spec data Ephemeris { epoch: Int, period: Period }
+
+// A whole number of any size.
+pub spec data Cycle { number: Int }
+
+// Returns how long after `time` the cycle dims, times the period's denominator.
+pub spec fn Ephemeris.lateness(self, cycle: Int, time: Int) -> Int {
+  @epoch + cycle * @period.numerator - time * @period.denominator
+}
+
+pub spec fn Ephemeris.dims_in(self, span: Span, cycle: Int) -> Bool {
+  @lateness(cycle, span.start) >= 0 and @lateness(cycle, span.end) <= 0
+}
+
+// No cycle dims strictly inside the span.
+pub spec fn Ephemeris.is_quiet_in(self, span: Span) -> Bool {
+  every cycle: Cycle {
+    @lateness(cycle.number, span.start) <= 0 or @lateness(cycle.number, span.end) >= 0
+  }
+}

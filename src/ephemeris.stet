@@ -6,6 +6,9 @@ import ./span { Span }
 // the epoch and the period can be any two fractions.
 pub spec data Ephemeris { epoch: Int, period: Period }
 
+// An ephemeris, with the cycle that each sighting is taken to be.
+pub spec data Explanation { star: Ephemeris, cycles: List<Int> }
+
 // A whole number of any size.
 pub spec data Cycle { number: Int }
 

@@ -231,6 +231,20 @@ fn is_never_later(periods: Periods, a: Bound, b: Bound) -> Bool {
   periods.all_fit_within(b.cycle - a.cycle, b.time - a.time)
 }
 
+// A span is quiet just when it lies between two successive cycles.
+pub proof fn quiet_is_a_clue(star: Ephemeris, span: Span) {
+  require star.period.numerator > 0
+  claim star.is_quiet_in(span) == any cycle: Cycle { Clue.quiet(span).is_met(star, cycle.number) }
+
+  next = Cycle { number: (-star.lateness(0, span.start)).floor_div(star.period.numerator) + 1 }
+  prove star.lateness(next.number, span.start) > 0
+  prove star.lateness(next.number - 1, span.start) <= 0
+  prove if star.is_quiet_in(span) { Clue.quiet(span).is_met(star, next.number) }
+  prove every cycle: Cycle {
+    if Clue.quiet(span).is_met(star, cycle.number) { star.is_quiet_in(span) }
+  }
+}
+
 // Each of a region's periods really does fit, with some epoch.
 pub proof fn has_epoch(region: Region, period: Period) {
   require region.periods.holds(period)

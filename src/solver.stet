@@ -1,6 +1,7 @@
 // Finds every period that fits the evidence, by trying each possible cycle number for each clue.
-import ./fraction { Fraction, Periods }
-import ./region { Clue, Region }
+import ./ephemeris { Cycle, Ephemeris, Explanation }
+import ./fraction { Fraction, Period, Periods }
+import ./region { Clue, Region, has_epoch, quiet_is_a_clue }
 import ./span { Span }
 
 // Each sighting's span holds a dimming. No dimming is strictly inside a quiet span, so those that
@@ -14,29 +15,180 @@ pub data Candidate { cycles: List<Int>, periods: Periods, regions: List<Region> 
 
 data Branch { cycles: List<Int>, region: Region }
 
+// What it means to fit. It says nothing about any time outside the sightings and quiet stretches.
+pub spec fn Evidence.is_fitted_by(self, theory: Explanation) -> Bool {
+  @periods.holds(theory.star.period)
+    and has_sightings(theory, @sightings)
+    and every stretch in @quiet { theory.star.is_quiet_in(stretch) }
+}
+
+spec fn has_sightings(theory: Explanation, sightings: [Span]) -> Bool {
+  theory.cycles.size == sightings.size
+    and every i in 0..sightings.size { theory.star.dims_in(sightings[i], theory.cycles[i]) }
+}
+
 // Returns the candidates, with the shortest period first.
 pub fn solve(evidence: Evidence) -> List<Candidate> {
-  periods = evidence.periods_to_search() else return []
-  var branches: List<Branch> = [
-    Branch { cycles: [0], region: Region(periods, evidence.sightings[0]) },
-  ]
-  for index in 1..evidence.sightings.size {
-    branches = after_sighting(branches, evidence.sightings[index])
+  // Each period of each candidate fits, at the candidate's cycle numbers.
+  claim every candidate in result {
+    every period: Period {
+      if candidate.periods.holds(period) {
+        any star: Ephemeris {
+          star.period == period
+            and evidence.is_fitted_by(Explanation { star, cycles: candidate.cycles })
+        }
+      }
+    }
   }
 
-  for stretch in evidence.quiet { branches = after_quiet(branches, stretch) }
+  // Whatever fits is listed, with its cycle numbers.
+  claim every theory: Explanation {
+    if evidence.is_fitted_by(theory) and theory.cycles[0] == 0 {
+      any candidate in result { lists(candidate, theory.cycles, theory.star.period) }
+    }
+  }
+
+  branches = search(evidence)
+  prove every branch in branches {
+    every period: Period {
+      if branch.region.periods.holds(period) {
+        any star: Ephemeris {
+          star.period == period
+            and evidence.is_fitted_by(Explanation { star, cycles: branch.cycles })
+        }
+      }
+    }
+  } by {
+    branch_fits(evidence, branches, branch, period)
+  }
 
   var candidates = gathered(branches)
   candidates.sort_with((a, b) => a.periods.shortest.is_below(b.periods.shortest))
   candidates
 }
 
+proof fn branch_fits(evidence: Evidence, branches: [Branch], branch: Branch, period: Period) {
+  require branches.has(branch)
+  require every theory: Explanation {
+    if allows(branches, theory) { evidence.is_fitted_by(theory) }
+  }
+
+  claim if branch.region.periods.holds(period) {
+    any star: Ephemeris {
+      star.period == period and evidence.is_fitted_by(Explanation { star, cycles: branch.cycles })
+    }
+  }
+
+  if branch.region.periods.holds(period) { has_epoch(branch.region, period) }
+  prove every star: Ephemeris {
+    if branch.region.holds(star) {
+      allows(branches, Explanation { star, cycles: branch.cycles })
+    }
+  }
+}
+
+spec fn lists(candidate: Candidate, cycles: [Int], period: Period) -> Bool {
+  candidate.cycles == cycles and candidate.periods.holds(period)
+}
+
+spec fn allows(branches: [Branch], theory: Explanation) -> Bool {
+  any branch in branches {
+    branch.cycles == theory.cycles and branch.region.holds(theory.star)
+  }
+}
+
+fn search(evidence: Evidence) -> List<Branch> {
+  claim every theory: Explanation {
+    allows(result, theory) == (evidence.is_fitted_by(theory) and theory.cycles[0] == 0)
+  }
+
+  prove every star: Ephemeris {
+    every stretch in evidence.quiet {
+      if star.period.numerator > 0 and star.is_quiet_in(stretch) { outlasts(star.period, stretch) }
+    }
+  } by {
+    quiet_needs_a_long_period(star, stretch)
+  }
+
+  periods = evidence.periods_to_search() else return []
+  without_quiet(with_sightings(periods, evidence.sightings), evidence.quiet)
+}
+
+fn with_sightings(periods: Periods, sightings: [Span]) -> List<Branch> {
+  require sightings.size > 0
+  claim every theory: Explanation {
+    allows(result, theory)
+      == (periods.holds(theory.star.period)
+        and has_sightings(theory, sightings)
+        and theory.cycles[0] == 0)
+  }
+
+  var branches: List<Branch> = [Branch { cycles: [0], region: Region(periods, sightings[0]) }]
+  for index in 1..sightings.size {
+    invariant every theory: Explanation {
+      allows(branches, theory)
+        == (periods.holds(theory.star.period)
+          and has_sightings(theory, sightings[..index])
+          and theory.cycles[0] == 0)
+    }
+
+    branches = after_sighting(branches, sightings[index])
+  }
+
+  branches
+}
+
+fn without_quiet(take branches: List<Branch>, quiet: [Span]) -> List<Branch> {
+  claim every theory: Explanation {
+    allows(result, theory)
+      == (allows(old branches, theory)
+        and every stretch in quiet { theory.star.is_quiet_in(stretch) })
+  }
+
+  for done, stretch in quiet {
+    invariant every theory: Explanation {
+      allows(branches, theory)
+        == (allows(old branches, theory)
+          and every each in quiet[..done] { theory.star.is_quiet_in(each) })
+    }
+
+    branches = after_quiet(branches, stretch)
+  }
+
+  branches
+}
+
 // No period can be shorter than a quiet stretch. The search would find that out by itself, but
 // short periods are most of its work.
 fn Evidence.periods_to_search(self) -> Periods? {
+  claim every period: Period {
+    (result is some(kept) and kept.holds(period))
+      == (@periods.holds(period) and every stretch in @quiet { outlasts(period, stretch) })
+  }
+
   var periods = @periods
-  for stretch in @quiet { periods = try periods.limited(-1, -stretch.length()) }
+  for done, stretch in @quiet {
+    invariant every period: Period {
+      periods.holds(period)
+        == (@periods.holds(period) and every each in @quiet[..done] { outlasts(period, each) })
+    }
+
+    periods = try periods.limited(-1, -stretch.length())
+  }
+
   periods
+}
+
+spec fn outlasts(period: Period, stretch: Span) -> Bool {
+  period.fits_within(-1, stretch.start - stretch.end)
+}
+
+proof fn quiet_needs_a_long_period(star: Ephemeris, stretch: Span) {
+  claim if star.period.numerator > 0 and star.is_quiet_in(stretch) {
+    outlasts(star.period, stretch)
+  }
+
+  if star.period.numerator > 0 { quiet_is_a_clue(star, stretch) }
 }
 
 // Says whether a sighting is so uncertain that a whole period fits in it. It then has several
@@ -47,32 +199,96 @@ pub fn Evidence.has_vague_sighting(self) -> Bool {
 }
 
 fn after_sighting(branches: [Branch], sighting: Span) -> List<Branch> {
-  var next = List<Branch>()
-  for branch in branches {
-    for part in branch.region.split(Clue.seen(sighting)) {
-      next.push(Branch { cycles: branch.cycles + [part.cycle], region: part.region })
+  claim every theory: Explanation {
+    allows(result, theory)
+      == (theory.cycles.size > 0
+        and allows(branches, earlier(theory))
+        and ends_in(theory, sighting))
+  }
+
+  branches.flat_map(branch => branch.seen_in(sighting))
+}
+
+spec fn earlier(theory: Explanation) -> Explanation {
+  require theory.cycles.size > 0
+
+  Explanation { star: theory.star, cycles: theory.cycles[..theory.cycles.size - 1] }
+}
+
+spec fn ends_in(theory: Explanation, sighting: Span) -> Bool {
+  require theory.cycles.size > 0
+
+  theory.star.dims_in(sighting, theory.cycles[theory.cycles.size - 1])
+}
+
+fn Branch.seen_in(self, sighting: Span) -> List<Branch> {
+  claim every theory: Explanation {
+    allows(result, theory)
+      == (theory.cycles.size > 0
+        and @cycles == earlier(theory).cycles
+        and @region.holds(theory.star)
+        and ends_in(theory, sighting))
+  }
+
+  parts = @region.split(Clue.seen(sighting))
+  prove every theory: Explanation {
+    if theory.cycles.size > 0 and @region.holds(theory.star) and ends_in(theory, sighting) {
+      any part in parts {
+        part.cycle == Cycle { number: theory.cycles[theory.cycles.size - 1] }.number
+      }
     }
   }
 
-  next
+  parts.map(part => Branch { cycles: @cycles + [part.cycle], region: part.region })
 }
 
 fn after_quiet(branches: [Branch], stretch: Span) -> List<Branch> {
-  var next = List<Branch>()
-  for branch in branches {
-    for part in branch.region.split(Clue.quiet(stretch)) {
-      next.push(Branch { cycles: branch.cycles, region: part.region })
-    }
+  claim every theory: Explanation {
+    allows(result, theory) == (allows(branches, theory) and theory.star.is_quiet_in(stretch))
   }
 
-  next
+  branches.flat_map(branch => branch.quiet_in(stretch))
+}
+
+fn Branch.quiet_in(self, stretch: Span) -> List<Branch> {
+  claim every theory: Explanation {
+    allows(result, theory)
+      == (@cycles == theory.cycles
+        and @region.holds(theory.star)
+        and theory.star.is_quiet_in(stretch))
+  }
+
+  parts = @region.split(Clue.quiet(stretch))
+  prove every star: Ephemeris {
+    if @region.holds(star) {
+      star.is_quiet_in(stretch) == any part in parts { part.region.holds(star) }
+    }
+  } by {
+    if @region.holds(star) { quiet_is_a_clue(star, stretch) }
+  }
+
+  parts.map(part => Branch { cycles: @cycles, region: part.region })
 }
 
 // Makes one candidate of the branches that have the same cycles, and whose periods meet.
 fn gathered(take branches: List<Branch>) -> List<Candidate> {
+  claim every theory: Explanation {
+    (any candidate in result { lists(candidate, theory.cycles, theory.star.period) })
+      == (any branch in old branches {
+        branch.cycles == theory.cycles and branch.region.periods.holds(theory.star.period)
+      })
+  }
+
   branches.sort_with(comes_before)
   var candidates = List<Candidate>()
-  for branch in branches {
+  for done, branch in branches {
+    invariant every theory: Explanation {
+      (any candidate in candidates { lists(candidate, theory.cycles, theory.star.period) })
+        == (any each in branches[..done] {
+          each.cycles == theory.cycles and each.region.periods.holds(theory.star.period)
+        })
+    }
+
     if candidates.last() is some(last)
         and last.cycles == branch.cycles
         and last.periods.joined(branch.region.periods) is some(periods) {

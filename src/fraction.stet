@@ -29,6 +29,14 @@ pub spec fn Period.fits_within(self, cycles: Int, time: Int) -> Bool {
 
 // Returns none unless 0 < shortest <= longest.
 pub fn Periods.between(shortest: Int, longest: Int) -> Periods? {
+  claim (result is not none) == (0 < shortest <= longest)
+  claim if result is some(range) {
+    every period: Period {
+      range.holds(period)
+        == (shortest * period.denominator <= period.numerator <= longest * period.denominator)
+    }
+  }
+
   if not (0 < shortest <= longest) { return none }
   Periods { shortest: Fraction { numerator: shortest }, longest: Fraction { numerator: longest } }
 }

@@ -2,7 +2,7 @@
 import ./ephemeris { Cycle, Ephemeris, Explanation }
 import ./fraction { Fraction, Period, Periods }
 import ./region { Clue, Region, has_epoch, quiet_is_a_clue }
-import ./span { Span }
+import ./span { Span, covers, joined }
 
 // Each sighting's span holds a dimming. No dimming is strictly inside a quiet span, so those that
 // touch have to be joined first. Cycles are counted from the first sighting.
@@ -310,4 +310,73 @@ fn gathered(take branches: List<Branch>) -> List<Candidate> {
 fn comes_before(a: Branch, b: Branch) -> Bool {
   if a.cycles != b.cycles { return a.cycles < b.cycles }
   a.region.periods.shortest.is_below(b.region.periods.shortest)
+}
+
+// The harm that must never happen. If her sightings are true, and the star never dimmed while she
+// watched in vain, then its period is listed. That's so whatever it did at any other time, and
+// wherever its cycles are counted from.
+pub proof fn the_true_period_is_listed(evidence: Evidence, watched: [Span], truth: Explanation) {
+  require evidence.periods.holds(truth.star.period), has_sightings(truth, evidence.sightings)
+  require every stretch in watched {
+    every cycle: Cycle { not truth.star.dims_in(stretch, cycle.number) }
+  }
+
+  claim if evidence.quiet == joined(watched) {
+    any candidate in solve(evidence) { candidate.periods.holds(truth.star.period) }
+  }
+
+  first = truth.cycles[0]
+  period = truth.star.period
+  star = Ephemeris { epoch: truth.star.epoch + first * period.numerator, period }
+  renumbered = Explanation { star, cycles: truth.cycles.map(cycle => cycle - first) }
+  prove has_sightings(renumbered, evidence.sightings)
+  prove every run in joined(watched) { star.is_quiet_in(run) } by {
+    joining_adds_no_time(watched, run, truth.star)
+    renumbering_stays_quiet(truth.star, first, run)
+  }
+
+  prove if evidence.quiet == joined(watched) { evidence.is_fitted_by(renumbered) }
+}
+
+proof fn joining_adds_no_time(watched: [Span], run: Span, star: Ephemeris) {
+  require every time: Int {
+    if run.start <= time < run.end { covers(watched, time) }
+  }
+
+  require every stretch in watched {
+    every cycle: Cycle { not star.dims_in(stretch, cycle.number) }
+  }
+
+  claim star.is_quiet_in(run)
+
+  prove every cycle: Cycle {
+    star.lateness(cycle.number, run.start) <= 0 or star.lateness(cycle.number, run.end) >= 0
+  } by {
+    time = star.lateness(cycle.number, 0).floor_div(star.period.denominator)
+    prove run.start <= time < run.end
+    prove covers(watched, time)
+    prove every stretch in watched {
+      if stretch.start <= time < stretch.end { star.dims_in(stretch, cycle.number) }
+    }
+  }
+}
+
+proof fn renumbering_stays_quiet(star: Ephemeris, first: Int, stretch: Span) {
+  require star.is_quiet_in(stretch)
+
+  spec shifted = Ephemeris {
+    epoch: star.epoch + first * star.period.numerator,
+    period: star.period,
+  }
+
+  claim shifted.is_quiet_in(stretch)
+
+  prove every cycle: Cycle {
+    shifted.lateness(cycle.number, stretch.start) <= 0
+      or shifted.lateness(cycle.number, stretch.end) >= 0
+  } by {
+    original = Cycle { number: cycle.number + first }
+    prove star.lateness(original.number, stretch.start) <= 0
+      or star.lateness(original.number, stretch.end) >= 0
+  }
 }

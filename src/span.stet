@@ -24,11 +24,17 @@ pub spec fn covers(spans: [Span], time: Int) -> Bool {
 pub fn joined(spans: [Span]) -> List<Span> {
   // No gap between two spans is ever bridged, and no time is lost.
   claim every time: Int { covers(result, time) == covers(spans, time) }
+  claim every span in spans {
+    any run in result { run.start <= span.start and span.end <= run.end }
+  }
 
   var runs = List<Span>()
   sorted = spans.sorted_by(each => each.start)
   for done, span in sorted {
     invariant every time: Int { covers(runs, time) == covers(sorted[..done], time) }
+    invariant every each in sorted[..done] {
+      any run in runs { run.start <= each.start and each.end <= run.end }
+    }
 
     if runs.last() is some(last) and last.overlap(span) is not none {
       runs[runs.size - 1] = Span {

@@ -18,12 +18,20 @@ pub fn usual_precision(sightings: [Span]) -> Size {
 // Returns none if no window is worth watching. If there's just one candidate, this picks the first
 // window in which it may dim.
 pub fn best_plan(candidates: [Candidate], windows: [Span], precision: Size) -> Plan? {
+  claim if result is some(plan) {
+    windows.has(plan.window) and every other in windows {
+      plan.most_left <= Plan(candidates, other, precision).most_left
+    }
+  }
+
   // Only the counts are kept, since every window's forecasts would take a lot of memory.
   counts = windows.map(window => Plan(candidates, window, precision).most_left)
   fewest = try counts.min()
 
   var best: Plan? = none, best_promise = 0.0
   for index, window in windows {
+    invariant if best is some(plan) { windows.has(plan.window) and plan.most_left == fewest }
+
     if counts[index] != fewest { continue }
     plan = Plan(candidates, window, precision)
     promise = plan.promise()
@@ -38,6 +46,8 @@ pub fn best_plan(candidates: [Candidate], windows: [Span], precision: Size) -> P
 }
 
 fn Plan.new(candidates: [Candidate], window: Span, precision: Size) -> Plan {
+  claim result.window == window
+
   forecasts = candidates.map(candidate => Forecast(candidate, window, precision))
   left_by_quiet = forecasts.count(forecast => forecast.may_stay_quiet)
   left_by_sighting = agreement(forecasts, window, precision).peak()

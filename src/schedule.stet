@@ -15,6 +15,8 @@ const default_hours = Hours {
 
 // Returns what's left after `now` of her listed windows, and of that many nights.
 pub fn Schedule.upcoming(self, local_zone: Zone, now: Int, nights: Size) -> List<Span> {
+  claim every window in result { window.start >= now and window.end > now }
+
   hours: Hours? = if @nightly is none and @windows.is_empty() { default_hours } else { @nightly }
   var windows = @windows
   if hours is some(nightly) {

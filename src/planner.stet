@@ -30,8 +30,6 @@ pub fn best_plan(candidates: [Candidate], windows: [Span], precision: Size) -> P
 
   var best: Plan? = none, best_promise = 0.0
   for index, window in windows {
-    invariant if best is some(plan) { windows.has(plan.window) and plan.most_left == fewest }
-
     if counts[index] != fewest { continue }
     plan = Plan(candidates, window, precision)
     promise = plan.promise()

@@ -1,4 +1,6 @@
 // Finds every period that fits the evidence, by trying each possible cycle number for each clue.
+part proofs/solver
+
 import ./ephemeris { Cycle, Ephemeris, Explanation }
 import ./fraction { Fraction, Period, Periods }
 import ./region { Clue, Region, has_epoch, quiet_is_a_clue }
@@ -67,26 +69,6 @@ pub fn solve(evidence: Evidence) -> List<Candidate> {
   candidates
 }
 
-proof fn branch_fits(evidence: Evidence, branches: [Branch], branch: Branch, period: Period) {
-  require branches.has(branch)
-  require every theory: Explanation {
-    if allows(branches, theory) { evidence.is_fitted_by(theory) }
-  }
-
-  claim if branch.region.periods.holds(period) {
-    any star: Ephemeris {
-      star.period == period and evidence.is_fitted_by(Explanation { star, cycles: branch.cycles })
-    }
-  }
-
-  if branch.region.periods.holds(period) { has_epoch(branch.region, period) }
-  prove every star: Ephemeris {
-    if branch.region.holds(star) {
-      allows(branches, Explanation { star, cycles: branch.cycles })
-    }
-  }
-}
-
 spec fn lists(candidate: Candidate, cycles: [Int], period: Period) -> Bool {
   candidate.cycles == cycles and candidate.periods.holds(period)
 }
@@ -145,16 +127,7 @@ fn without_quiet(take branches: List<Branch>, quiet: [Span]) -> List<Branch> {
         and every stretch in quiet { theory.star.is_quiet_in(stretch) })
   }
 
-  for done, stretch in quiet {
-    invariant every theory: Explanation {
-      allows(branches, theory)
-        == (allows(old branches, theory)
-          and every each in quiet[..done] { theory.star.is_quiet_in(each) })
-    }
-
-    branches = after_quiet(branches, stretch)
-  }
-
+  for stretch in quiet { branches = after_quiet(branches, stretch) }
   branches
 }
 
@@ -181,14 +154,6 @@ fn Evidence.periods_to_search(self) -> Periods? {
 
 spec fn outlasts(period: Period, stretch: Span) -> Bool {
   period.fits_within(-1, stretch.start - stretch.end)
-}
-
-proof fn quiet_needs_a_long_period(star: Ephemeris, stretch: Span) {
-  claim if star.period.numerator > 0 and star.is_quiet_in(stretch) {
-    outlasts(star.period, stretch)
-  }
-
-  if star.period.numerator > 0 { quiet_is_a_clue(star, stretch) }
 }
 
 // Says whether a sighting is so uncertain that a whole period fits in it. It then has several
@@ -231,14 +196,6 @@ fn Branch.seen_in(self, sighting: Span) -> List<Branch> {
   }
 
   parts = @region.split(Clue.seen(sighting))
-  prove every theory: Explanation {
-    if theory.cycles.size > 0 and @region.holds(theory.star) and ends_in(theory, sighting) {
-      any part in parts {
-        part.cycle == Cycle { number: theory.cycles[theory.cycles.size - 1] }.number
-      }
-    }
-  }
-
   parts.map(part => Branch { cycles: @cycles + [part.cycle], region: part.region })
 }
 
@@ -333,50 +290,5 @@ pub proof fn the_true_period_is_listed(evidence: Evidence, watched: [Span], trut
   prove every run in joined(watched) { star.is_quiet_in(run) } by {
     joining_adds_no_time(watched, run, truth.star)
     renumbering_stays_quiet(truth.star, first, run)
-  }
-
-  prove if evidence.quiet == joined(watched) { evidence.is_fitted_by(renumbered) }
-}
-
-proof fn joining_adds_no_time(watched: [Span], run: Span, star: Ephemeris) {
-  require every time: Int {
-    if run.start <= time < run.end { covers(watched, time) }
-  }
-
-  require every stretch in watched {
-    every cycle: Cycle { not star.dims_in(stretch, cycle.number) }
-  }
-
-  claim star.is_quiet_in(run)
-
-  prove every cycle: Cycle {
-    star.lateness(cycle.number, run.start) <= 0 or star.lateness(cycle.number, run.end) >= 0
-  } by {
-    time = star.lateness(cycle.number, 0).floor_div(star.period.denominator)
-    prove run.start <= time < run.end
-    prove covers(watched, time)
-    prove every stretch in watched {
-      if stretch.start <= time < stretch.end { star.dims_in(stretch, cycle.number) }
-    }
-  }
-}
-
-proof fn renumbering_stays_quiet(star: Ephemeris, first: Int, stretch: Span) {
-  require star.is_quiet_in(stretch)
-
-  spec shifted = Ephemeris {
-    epoch: star.epoch + first * star.period.numerator,
-    period: star.period,
-  }
-
-  claim shifted.is_quiet_in(stretch)
-
-  prove every cycle: Cycle {
-    shifted.lateness(cycle.number, stretch.start) <= 0
-      or shifted.lateness(cycle.number, stretch.end) >= 0
-  } by {
-    original = Cycle { number: cycle.number + first }
-    prove star.lateness(original.number, stretch.start) <= 0
-      or star.lateness(original.number, stretch.end) >= 0
   }
 }

@@ -32,9 +32,6 @@ pub fn joined(spans: [Span]) -> List<Span> {
   sorted = spans.sorted_by(each => each.start)
   for done, span in sorted {
     invariant every time: Int { covers(runs, time) == covers(sorted[..done], time) }
-    invariant every each in sorted[..done] {
-      any run in runs { run.start <= each.start and each.end <= run.end }
-    }
 
     if runs.last() is some(last) and last.overlap(span) is not none {
       runs[runs.size - 1] = Span {

@@ -1,5 +1,7 @@
 // These tests run the real main on a simulated machine.
 import server/scenarios { CommandResult, run_command }
+import ./forecast { Forecast }
+import ./fraction { Periods }
 
 const two_sightings = """
   zone UTC
@@ -136,5 +138,64 @@ test "refuses a log that it can't read" with scenarios {
       == refusal("the log needs a line such as `period 12h to 10d`")
     expect run_command("-", input: two_sightings + "seen 9000-01-01 22:00 +- 1m")
       == refusal("line 5: that hasn't happened yet")
+  })
+}
+
+type Seconds = Int where 20_000 <= it <= 800_000
+type Gap = Int where 1 <= it <= 80
+type Error = Int where -600 <= it <= 600
+type Timings = List<(Gap, Error)> where 1 <= it.size <= 4
+
+fn at_second(second: Int) -> Text { time.format(Moment.from_seconds(second)) }
+
+test "a simulated star is among the candidates, and its forecast comes true" (
+  period: Seconds,
+  timings: Timings,
+  hours_to_wait: u8,
+) {
+  epoch = 1_700_000_000
+  var text = "zone Europe/Berlin\nperiod 4h to 10d\nseen {at_second(epoch)} +- 1m\n"
+  var cycles: List<Int> = [0], cycle = 0
+  for (gap, error) in timings {
+    // She watched right up to one dimming, and then timed a later one.
+    next = epoch + (cycle + 1) * period
+    text.add("quiet {at_second(next - 3600)} to {at_second(next)}\n")
+    cycle += gap
+    text.add("seen {at_second(epoch + cycle * period + error)} +- 10m\n")
+    cycles.push(cycle)
+  }
+
+  last = (epoch + cycle * period) * 1000
+  today = last + (Int(hours_to_wait) + 1) * 3_600_000
+  log = logbook.parse(text, today)
+  truth = Periods.between(period * 1000, period * 1000) else panic("it's positive")
+  matching = solver.solve(log.evidence).filter(candidate => {
+    candidate.cycles == cycles and candidate.periods.joined(truth) is not none
+  })
+
+  expect matching.size == 1
+
+  for window in log.schedule.upcoming(log.zone, today, 5) {
+    forecast = Forecast(matching[0], window, 0)
+    dimming = last + (window.start - last).ceil_div(period * 1000) * period * 1000
+    if dimming <= window.end {
+      expect forecast.dimmings_in(window).any(times => times.start <= dimming <= times.end)
+    } else {
+      expect forecast.may_stay_quiet
+    }
+  }
+}
+
+// A Duration holds a little over 36,000 years, and a longer length is refused as it is read.
+test "the ends of the calendar, and extreme lengths, don't overflow" with scenarios {
+  with_tool(() => {
+    log = each(
+      "period 1000y to 36000y\nseen 0000-01-01 00:00 +- 0s\nseen 9999-12-30 00:00 +- 1ms",
+      "period 36000y to 36000y\nseen 0000-01-01 00:00 +- 36000y",
+      "period 1ms to 1ms\nseen 0000-01-01 00:00 +- 0s\nseen 9999-12-30 00:00 +- 0s\n"
+        + "window 9999-12-30 12:00:00 to 9999-12-30 12:00:01",
+    )
+    ran = run_command("- --now 9999-12-30T00:00:00Z", input: "zone Pacific/Kiritimati\n{log}")
+    expect ran.exit_code == 0 and ran.stdout.contains("upcoming window")
   })
 }

@@ -7,12 +7,34 @@
   its unluckiest outcome, and not on average.
 
 ## Rules that must always hold
-1. Every period that I'm shown puts each of my sightings within its uncertainty, at the whole cycle
+1. Every period in a candidate puts each of my sightings within its uncertainty, at the whole cycle
    numbers that are listed beside it.
 2. No period in my range that fits my log is missing from the list.
 3. Time when I wasn't watching never counts against a period.
-4. I'm never shown a period that's outside my range, or that needs a dimming while I was watching
+4. No candidate has a period that is outside my range, or that needs a dimming while I was watching
    and saw nothing.
 5. The window that I'm sent to is still to come, I can watch in it, and none of my other windows is
    sure to leave fewer candidates.
 6. A line of my log is never skipped or guessed at. If it can't be read, I'm told which one.
+
+## Other rules
+- A dimming exactly at the start or end of a quiet stretch may have been missed, so it doesn't rule
+  a period out. Quiet stretches that touch or overlap count as one.
+- A candidate is one numbering of the sightings with one unbroken interval of periods. So two may
+  have the same cycle numbers, or overlapping periods.
+- Cycles are listed in order of time, and the earliest sighting is cycle 0. Two sightings may be of
+  the same cycle.
+- A sighting doesn't say that the rest of its night was quiet.
+- A window is judged by one outcome: no dimming in all of it, or one timing with the median
+  uncertainty of her sightings. Seeing several dimmings can only leave fewer candidates.
+- Of windows that tie, the one whose sighting is likely to rule out most is picked, and then the
+  soonest. If they're sure to leave just one candidate, it's the soonest.
+- With one candidate, the soonest window in which it may dim is picked.
+- A window that has begun is cut to start now. One that's over is ignored.
+- The advice shows the first 12 predicted dimmings, rounded outward to the minute, and counts the
+  rest. The list of candidates is never cut short.
+- A sighting or quiet stretch in the future is refused. So is a local time that the clocks skipped
+  or repeated, unless it has an offset, and a time or length that's finer than a millisecond.
+- If the clocks skip or repeat an end of her nightly hours, that night gets the shorter reading.
+- If an uncertainty is at least half the shortest period that's still possible, the candidates can
+  multiply without limit. The program warns of that on standard error, and carries on.

@@ -149,6 +149,10 @@ pub fn Region.narrowed(self, clue: Clue, cycle: Int) -> Region? {
 // Returns a span that holds the cycle's time throughout the region. For a cycle that's later than
 // every clue, it's the shortest such span, to the millisecond.
 pub fn Region.times_of(self, cycle: Int) -> Span {
+  claim every star: Ephemeris {
+    if @holds(star) { star.dims_in(result, cycle) }
+  }
+
   var start = earliest_time(@periods, @floors[0], cycle)
   for floor in @floors { start = max(start, earliest_time(@periods, floor, cycle)) }
   var end = latest_time(@periods, @ceilings[0], cycle)
@@ -157,15 +161,27 @@ pub fn Region.times_of(self, cycle: Int) -> Span {
 }
 
 fn earliest_time(periods: Periods, floor: Bound, cycle: Int) -> Int {
+  claim every period: Period {
+    if periods.holds(period) { in_order(period, Bound { cycle, time: result }, floor) }
+  }
+
   floor.time + least_time(periods, cycle - floor.cycle)
 }
 
 fn latest_time(periods: Periods, ceiling: Bound, cycle: Int) -> Int {
+  claim every period: Period {
+    if periods.holds(period) { in_order(period, ceiling, Bound { cycle, time: result }) }
+  }
+
   ceiling.time - least_time(periods, ceiling.cycle - cycle)
 }
 
 // Returns the least that so many cycles can last, rounded down. Both may be negative.
 fn least_time(periods: Periods, cycles: Int) -> Int {
+  claim every period: Period {
+    if periods.holds(period) { result * period.denominator <= cycles * period.numerator }
+  }
+
   period = if cycles >= 0 { periods.shortest } else { periods.longest }
   Int((i128(cycles) * period.numerator).floor_div(period.denominator))
 }

@@ -269,6 +269,14 @@ pub proof fn has_epoch(region: Region, period: Period) {
   prove region.holds(Ephemeris { epoch: latest_epoch(period, region.floors), period })
 }
 
+// No region is empty.
+pub proof fn has_a_star(region: Region) {
+  claim any star: Ephemeris { region.holds(star) }
+
+  shortest = region.periods.shortest
+  has_epoch(region, Period { numerator: shortest.numerator, denominator: shortest.denominator })
+}
+
 spec fn latest_epoch(period: Period, floors: [Bound]) -> Int {
   require floors.size > 0
   claim every floor in floors { epoch_of(period, floor) <= result }

@@ -3,7 +3,7 @@ part proofs/solver
 
 import ./ephemeris { Cycle, Ephemeris, Explanation }
 import ./fraction { Fraction, Period, Periods }
-import ./region { Clue, Region, has_epoch, quiet_is_a_clue }
+import ./region { Clue, Region, has_a_star, has_epoch, quiet_is_a_clue }
 import ./span { Span, covers, joined }
 
 // Each sighting's span holds a dimming. No dimming is strictly inside a quiet span, so those that
@@ -15,6 +15,11 @@ pub data Evidence { periods: Periods, sightings: List<Span>, quiet: List<Span> }
 // those numbers into several regions, and `periods` is an unbroken interval that `regions` cover.
 pub data Candidate { cycles: List<Int>, periods: Periods, regions: List<Region> }
 
+// Says that the star is in one of the regions, which are all that a forecast looks at.
+pub spec fn Candidate.holds(self, star: Ephemeris) -> Bool {
+  any region in @regions { region.holds(star) }
+}
+
 data Branch { cycles: List<Int>, region: Region }
 
 // What it means to fit. It says nothing about any time outside the sightings and quiet stretches.
@@ -22,6 +27,12 @@ pub spec fn Evidence.is_fitted_by(self, theory: Explanation) -> Bool {
   @periods.holds(theory.star.period)
     and has_sightings(theory, @sightings)
     and every stretch in @quiet { theory.star.is_quiet_in(stretch) }
+}
+
+// Says that the star fits, with the cycle numbers and one of the periods that the candidate lists.
+pub spec fn Evidence.is_fitted_as(self, candidate: Candidate, star: Ephemeris) -> Bool {
+  candidate.periods.holds(star.period)
+    and @is_fitted_by(Explanation { star, cycles: candidate.cycles })
 }
 
 spec fn has_sightings(theory: Explanation, sightings: [Span]) -> Bool {
@@ -50,21 +61,18 @@ pub fn solve(evidence: Evidence) -> List<Candidate> {
     }
   }
 
-  branches = search(evidence)
-  prove every branch in branches {
-    every period: Period {
-      if branch.region.periods.holds(period) {
-        any star: Ephemeris {
-          star.period == period
-            and evidence.is_fitted_by(Explanation { star, cycles: branch.cycles })
-        }
-      }
+  // A candidate's regions hold every star that fits at its cycle numbers and periods, and no other.
+  claim every candidate in result {
+    every star: Ephemeris {
+      candidate.holds(star) == evidence.is_fitted_as(candidate, star)
     }
-  } by {
-    branch_fits(evidence, branches, branch, period)
   }
 
+  branches = search(evidence)
+  spec found = branches
   var candidates = gathered(branches)
+  proof every_period_fits(evidence, found, candidates)
+  proof regions_are_exact(evidence, found, candidates)
   candidates.sort_with((a, b) => a.periods.shortest.is_below(b.periods.shortest))
   candidates
 }
@@ -236,6 +244,14 @@ fn gathered(take branches: List<Branch>) -> List<Candidate> {
       })
   }
 
+  claim every theory: Explanation { explains(result, theory) == allows(old branches, theory) }
+  claim every candidate in result { keeps_to_its_periods(candidate) }
+  claim are_apart(result)
+  claim every candidate in result {
+    any branch in old branches { branch.cycles == candidate.cycles }
+  }
+
+  prove is_strict_weak_order(branches, comes_before)
   branches.sort_with(comes_before)
   var candidates = List<Candidate>()
   for done, branch in branches {
@@ -246,6 +262,18 @@ fn gathered(take branches: List<Branch>) -> List<Candidate> {
         })
     }
 
+    invariant every theory: Explanation {
+      explains(candidates, theory) == allows(branches[..done], theory)
+    }
+
+    invariant every candidate in candidates { keeps_to_its_periods(candidate) }
+    invariant are_apart(candidates)
+    invariant if candidates.last() is some(last) {
+      done > 0
+        and last.cycles == branches[done - 1].cycles
+        and last.periods.shortest.is_at_most(branches[done - 1].region.periods.shortest)
+    }
+
     if candidates.last() is some(last)
         and last.cycles == branch.cycles
         and last.periods.joined(branch.region.periods) is some(periods) {
@@ -253,11 +281,14 @@ fn gathered(take branches: List<Branch>) -> List<Candidate> {
       candidate.periods = periods
       candidate.regions.push(branch.region)
     } else {
-      candidates.push(Candidate {
+      next = Candidate {
         cycles: branch.cycles,
         periods: branch.region.periods,
         regions: [branch.region],
-      })
+      }
+
+      proof stay_apart(candidates, next)
+      candidates.push(next)
     }
   }
 

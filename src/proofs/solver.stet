@@ -1,6 +1,38 @@
 // Lemmas for the solver's claims.
 part of solver
 
+proof fn every_period_fits(evidence: Evidence, branches: [Branch], candidates: [Candidate]) {
+  require every theory: Explanation {
+    if allows(branches, theory) { evidence.is_fitted_by(theory) }
+  }
+
+  require every theory: Explanation {
+    if any candidate in candidates { lists(candidate, theory.cycles, theory.star.period) } {
+      any branch in branches {
+        branch.cycles == theory.cycles and branch.region.periods.holds(theory.star.period)
+      }
+    }
+  }
+
+  claim every candidate in candidates {
+    every period: Period {
+      if candidate.periods.holds(period) {
+        any star: Ephemeris {
+          star.period == period
+            and evidence.is_fitted_by(Explanation { star, cycles: candidate.cycles })
+        }
+      }
+    }
+  } by {
+    theory = Explanation { star: Ephemeris { epoch: 0, period }, cycles: candidate.cycles }
+    prove lists(candidate, theory.cycles, theory.star.period)
+    source = branches.first_where(
+      each => each.cycles == theory.cycles and each.region.periods.holds(theory.star.period)
+    )
+    if source is some(branch) { branch_fits(evidence, branches, branch, period) }
+  }
+}
+
 proof fn branch_fits(evidence: Evidence, branches: [Branch], branch: Branch, period: Period) {
   require branches.has(branch)
   require every theory: Explanation {
@@ -65,5 +97,104 @@ proof fn renumbering_stays_quiet(star: Ephemeris, first: Int, stretch: Span) {
     original = Cycle { number: cycle.number + first }
     prove star.lateness(original.number, stretch.start) <= 0
       or star.lateness(original.number, stretch.end) >= 0
+  }
+}
+
+spec fn explains(candidates: [Candidate], theory: Explanation) -> Bool {
+  any candidate in candidates {
+    candidate.cycles == theory.cycles and candidate.holds(theory.star)
+  }
+}
+
+spec fn keeps_to_its_periods(candidate: Candidate) -> Bool {
+  every star: Ephemeris {
+    if candidate.holds(star) { candidate.periods.holds(star.period) }
+  }
+}
+
+// They're in order, with a gap between the periods of any two that have the same cycles.
+spec fn are_apart(candidates: [Candidate]) -> Bool {
+  every j in 0..candidates.size {
+    every i in 0..j { is_wholly_before(candidates[i], candidates[j]) }
+  }
+}
+
+spec fn is_wholly_before(a: Candidate, b: Candidate) -> Bool {
+  if a.cycles != b.cycles {
+    a.cycles < b.cycles
+  } else {
+    a.periods.longest.is_below(b.periods.shortest)
+  }
+}
+
+proof fn stay_apart(candidates: [Candidate], next: Candidate) {
+  require are_apart(candidates)
+  require if candidates.last() is some(last) { is_wholly_before(last, next) }
+  claim every each in candidates { is_wholly_before(each, next) }
+
+  if candidates.last() is some(last) {
+    prove every i in 0..candidates.size - 1 { is_wholly_before(candidates[i], next) } by {
+      gaps_add_up(candidates[i], last, next)
+    }
+  }
+}
+
+proof fn gaps_add_up(a: Candidate, b: Candidate, c: Candidate) {
+  require is_wholly_before(a, b), is_wholly_before(b, c)
+  claim is_wholly_before(a, c)
+}
+
+proof fn regions_are_exact(evidence: Evidence, branches: [Branch], candidates: [Candidate]) {
+  require every theory: Explanation {
+    allows(branches, theory) == (evidence.is_fitted_by(theory) and theory.cycles[0] == 0)
+  }
+
+  require every theory: Explanation { explains(candidates, theory) == allows(branches, theory) }
+  require are_apart(candidates)
+  require every candidate in candidates {
+    keeps_to_its_periods(candidate) and any branch in branches { branch.cycles == candidate.cycles }
+  }
+
+  claim every candidate in candidates {
+    every star: Ephemeris {
+      candidate.holds(star) == evidence.is_fitted_as(candidate, star)
+    }
+  } by {
+    has_its_own_stars(candidates, candidate, star)
+  }
+
+  prove every branch in branches { branch.cycles.first() == 0 } by {
+    has_a_star(branch.region)
+    prove every star: Ephemeris {
+      if branch.region.holds(star) {
+        allows(branches, Explanation { star, cycles: branch.cycles })
+      }
+    }
+  }
+}
+
+// No other candidate can have taken a star that has this one's cycles and one of its periods.
+proof fn has_its_own_stars(candidates: [Candidate], candidate: Candidate, star: Ephemeris) {
+  require candidates.has(candidate), are_apart(candidates)
+  require every each in candidates { keeps_to_its_periods(each) }
+  claim candidate.holds(star)
+    == (candidate.periods.holds(star.period)
+      and explains(candidates, Explanation { star, cycles: candidate.cycles }))
+
+  prove every other in candidates {
+    if other.cycles == candidate.cycles
+        and other.holds(star)
+        and candidate.periods.holds(star.period) {
+      candidate.holds(star)
+    }
+  } by {
+    share_no_period(other, candidate, star.period)
+    share_no_period(candidate, other, star.period)
+  }
+}
+
+proof fn share_no_period(a: Candidate, b: Candidate, period: Period) {
+  claim if a.cycles == b.cycles and a.periods.holds(period) and b.periods.holds(period) {
+    not is_wholly_before(a, b)
   }
 }

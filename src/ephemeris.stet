@@ -1,4 +1,4 @@
-// The words in which the solver's claims are stated. None of this is built into the program.
+// The words in which the claims are stated. None of this is built into the program.
 import ./fraction { Period }
 import ./span { Span }
 
@@ -19,6 +19,15 @@ pub spec fn Ephemeris.lateness(self, cycle: Int, time: Int) -> Int {
 
 pub spec fn Ephemeris.dims_in(self, span: Span, cycle: Int) -> Bool {
   @lateness(cycle, span.start) >= 0 and @lateness(cycle, span.end) <= 0
+}
+
+// The cycle dims in the span, or within `margin` of it.
+pub spec fn Ephemeris.dims_near(self, span: Span, margin: Int, cycle: Int) -> Bool {
+  @lateness(cycle, span.start - margin) >= 0 and @lateness(cycle, span.end + margin) <= 0
+}
+
+pub spec fn Ephemeris.dims_in_one_of(self, spans: [Span], cycle: Int) -> Bool {
+  any span in spans { @dims_in(span, cycle) }
 }
 
 // No cycle dims strictly inside the span.

@@ -1,30 +1,89 @@
 // Works out what a candidate says that she could see in a window.
-import ./region { Clue }
+import ./ephemeris { Cycle, Ephemeris }
+import ./region { Clue, Region, has_a_star }
 import ./solver { Candidate }
 import ./span { Span, joined }
 
 // Each of `dimmings` is a span in which one or more may come. They aren't cut to fit the window.
 pub data Forecast { dimmings: List<Span>, may_stay_quiet: Bool }
 
+// Whatever this star does in the window, or within `precision` of it, the forecast allowed for.
+pub spec fn Forecast.allows_for(self, star: Ephemeris, window: Span, precision: Int) -> Bool {
+  (@may_stay_quiet or not star.is_quiet_in(window)) and every cycle: Cycle {
+    if star.dims_near(window, precision, cycle.number) {
+      star.dims_in_one_of(@dimmings, cycle.number)
+    }
+  }
+}
+
 // This includes the dimmings that come within `precision` of the window, since a timing at its
 // edge wouldn't rule those out.
 pub fn Forecast.new(candidate: Candidate, window: Span, precision: Size) -> Forecast {
-  reach = window.widened(precision)
+  claim every star: Ephemeris {
+    if candidate.holds(star) { result.allows_for(star, window, precision) }
+  }
+
+  claim result.may_stay_quiet == may_be_quiet(candidate, window)
+
+  dimmings = dimmings_that_reach(candidate, window.widened(precision))
+  may_stay_quiet =
+    dimmings.is_empty() or candidate.regions.any(region => region.may_be_quiet(window))
+  proof has_a_star(candidate.regions[0])
+  prove every star: Ephemeris {
+    if candidate.holds(star) and dimmings.is_empty() { star.is_quiet_in(window) }
+  }
+
+  Forecast { dimmings: joined(dimmings), may_stay_quiet }
+}
+
+pub spec fn may_be_quiet(candidate: Candidate, window: Span) -> Bool {
+  any star: Ephemeris { candidate.holds(star) and star.is_quiet_in(window) }
+}
+
+fn dimmings_that_reach(candidate: Candidate, reach: Span) -> List<Span> {
+  claim every region in candidate.regions { lists_dimmings(result, region, reach) }
+
   var dimmings = List<Span>()
-  for region in candidate.regions {
+  for done, region in candidate.regions {
+    invariant every each in candidate.regions[..done] { lists_dimmings(dimmings, each, reach) }
+
     (first, last) = region.cycles_for(Clue.seen(reach))
     for cycle in first..last + 1 {
+      invariant every each in candidate.regions[..done] { lists_dimmings(dimmings, each, reach) }
+      invariant every star: Ephemeris {
+        every tried: Cycle {
+          if tried.number < cycle and region.holds(star) and star.dims_in(reach, tried.number) {
+            star.dims_in_one_of(dimmings, tried.number)
+          }
+        }
+      }
+
       times = region.times_of(cycle)
       if times.overlap(reach) is not none { dimmings.push(times) }
     }
   }
 
-  may_stay_quiet = dimmings.is_empty()
-    or candidate.regions.any(region => not region.split(Clue.quiet(window)).is_empty())
-  Forecast { dimmings: joined(dimmings), may_stay_quiet }
+  dimmings
+}
+
+spec fn lists_dimmings(dimmings: [Span], region: Region, reach: Span) -> Bool {
+  every star: Ephemeris {
+    every cycle: Cycle {
+      if region.holds(star) and star.dims_in(reach, cycle.number) {
+        star.dims_in_one_of(dimmings, cycle.number)
+      }
+    }
+  }
 }
 
 pub fn Forecast.dimmings_in(self, window: Span) -> List<Span> {
+  claim every star: Ephemeris {
+    every cycle: Cycle {
+      star.dims_in_one_of(result, cycle.number)
+        == (star.dims_in(window, cycle.number) and star.dims_in_one_of(@dimmings, cycle.number))
+    }
+  }
+
   @dimmings.filter_map(times => times.overlap(window))
 }
 

@@ -101,6 +101,23 @@ pub fn Region.split(self, clue: Clue) -> List<Part> {
   parts
 }
 
+pub fn Region.may_be_quiet(self, span: Span) -> Bool {
+  claim result == any star: Ephemeris { @holds(star) and star.is_quiet_in(span) }
+
+  parts = @split(Clue.quiet(span))
+  prove every star: Ephemeris {
+    if @holds(star) {
+      star.is_quiet_in(span) == any part in parts { part.region.holds(star) }
+    }
+  } by {
+    quiet_is_a_clue(star, span)
+  }
+
+  if parts.is_empty() { return false }
+  proof has_a_star(parts[0].region)
+  true
+}
+
 // Returns the first and last cycle that's worth trying for the clue. No other can meet it.
 pub fn Region.cycles_for(self, clue: Clue) -> (Int, Int) {
   claim every star: Ephemeris {

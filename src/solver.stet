@@ -14,6 +14,7 @@ pub data Evidence { periods: Periods, sightings: List<Span>, quiet: List<Span> }
 // `cycles` has a number for each sighting. Quiet stretches can cut the epochs and periods that fit
 // those numbers into several regions, and `periods` is an unbroken interval that `regions` cover.
 pub data Candidate { cycles: List<Int>, periods: Periods, regions: List<Region> }
+  where regions.size > 0
 
 // Says that the star is in one of the regions, which are all that a forecast looks at.
 pub spec fn Candidate.holds(self, star: Ephemeris) -> Bool {

@@ -1,7 +1,7 @@
 // Works out what a candidate says that she could see in a window.
 import ./ephemeris { Cycle, Ephemeris }
 import ./region { Clue, Region, has_a_star }
-import ./solver { Candidate }
+import ./solver { Candidate, Evidence, solve }
 import ./span { Span, joined }
 
 // Each of `dimmings` is a span in which one or more may come. They aren't cut to fit the window.
@@ -76,6 +76,35 @@ spec fn lists_dimmings(dimmings: [Span], region: Region, reach: Span) -> Bool {
   }
 }
 
+// What she's told to expect of one candidate in a window.
+pub type Prediction = no_dimming | dims(Span) | may_dim(List<Span>)
+
+pub spec fn Prediction.is_true_of(self, star: Ephemeris, window: Span) -> Bool {
+  match self {
+    :no_dimming => every cycle: Cycle { not star.dims_in(window, cycle.number) }
+    :dims(times) => not star.is_quiet_in(window) and dims_only_in([times], star, window)
+    :may_dim(spans) => dims_only_in(spans, star, window)
+  }
+}
+
+spec fn dims_only_in(spans: [Span], star: Ephemeris, window: Span) -> Bool {
+  every cycle: Cycle {
+    if star.dims_in(window, cycle.number) { star.dims_in_one_of(spans, cycle.number) }
+  }
+}
+
+pub fn Forecast.prediction(self, window: Span) -> Prediction {
+  claim every star: Ephemeris {
+    if @allows_for(star, window, 0) { result.is_true_of(star, window) }
+  }
+
+  inside = @dimmings_in(window)
+  if inside.is_empty() { return :no_dimming }
+
+  // If there are several spans, all that's known is that a dimming comes in one of them.
+  if not @may_stay_quiet and @dimmings.size == 1 { :dims(inside[0]) } else { :may_dim(inside) }
+}
+
 pub fn Forecast.dimmings_in(self, window: Span) -> List<Span> {
   claim every star: Ephemeris {
     every cycle: Cycle {
@@ -90,4 +119,27 @@ pub fn Forecast.dimmings_in(self, window: Span) -> List<Span> {
 // Returns the times in the window at which a sighting would leave the candidate standing.
 pub fn Forecast.agreeing_times(self, window: Span, precision: Size) -> List<Span> {
   joined(@dimmings.filter_map(times => times.widened(precision).overlap(window)))
+}
+
+// She's never misled into discarding the true period. If the star fits her evidence as one of the
+// candidates, then what she's told of that candidate comes true.
+pub proof fn predictions_come_true(
+  evidence: Evidence,
+  star: Ephemeris,
+  window: Span,
+  precision: Size,
+) {
+  claim if solve(evidence) returns candidates {
+    every candidate in candidates {
+      if Forecast(candidate, window, precision) returns forecast {
+        if evidence.is_fitted_as(candidate, star) {
+          forecast.prediction(window).is_true_of(star, window)
+        }
+      }
+    }
+  }
+
+  prove every forecast: Forecast {
+    if forecast.allows_for(star, window, precision) { forecast.allows_for(star, window, 0) }
+  }
 }

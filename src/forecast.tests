@@ -27,3 +27,18 @@ test "a rough timing at the window's edge agrees with a dimming just outside" {
   expect Forecast(candidate(), window, 5).agreeing_times(window, 5) == [span(205, 208)]
   expect Forecast(candidate(), window, 1).agreeing_times(window, 1).is_empty()
 }
+
+fn predicted(start: Int, end: Int, precision: Size) -> Prediction {
+  Forecast(candidate(), span(start, end), precision).prediction(span(start, end))
+}
+
+test "she's only told that it dims if one span is sure to hold a dimming" {
+  expect predicted(196, 204, 0) == :dims(span(197, 203))
+  expect predicted(197, 204, 0) == :may_dim([span(197, 203)])
+  expect predicted(198, 304, 0) == :may_dim([span(198, 203), span(295, 304)])
+}
+
+test "a dimming at the very edge of the window is predicted, and one just outside isn't" {
+  expect predicted(203, 250, 5) == :may_dim([span(203, 203)])
+  expect predicted(204, 250, 5) == :no_dimming
+}

@@ -95,24 +95,28 @@ fn length_text(length: Size) -> Text {
   if length % minute == 0 { "{length / minute}m" } else { "{Duration.from_ms(length)}" }
 }
 
+// A line of the advice. `number` is the candidate's, in the list.
+data Dimming { number: Int, times: Span, is_sure: Bool }
+
 fn predictions(plan: Plan, local_zone: Zone) -> Text {
-  window = plan.window
-  var dimmings = List<(Span, Int)>(), absent = List<Int>()
+  var dimmings = List<Dimming>(), absent = List<Int>()
   for index, forecast in plan.forecasts {
-    inside = forecast.dimmings_in(window)
-    if inside.is_empty() { absent.push(index) }
-    for times in inside { dimmings.push((times, index)) }
+    number = index + 1
+    match forecast.prediction(plan.window) {
+      :no_dimming => absent.push(number)
+      :dims(times) => dimmings.push(Dimming { number, times, is_sure: true })
+      :may_dim(spans) => for times in spans {
+        dimmings.push(Dimming { number, times, is_sure: false })
+      }
+    }
   }
 
-  dimmings.sort_by(((times, _)) => times.start)
+  dimmings.sort_by(dimming => dimming.times.start)
   var rows = List<List<Text>>()
-  for (times, index) in dimmings.first_items(most_predictions_shown) {
-    forecast = plan.forecasts[index]
-
-    // If there are several spans, all that's known is that a dimming comes in one of them.
-    is_sure = not forecast.may_stay_quiet and forecast.dimmings.size == 1
-    verb = if is_sure { "dims" } else { "may dim" }
-    rows.push(["#{index + 1}", verb, stretch_text(to_whole_minutes(times), local_zone)])
+  for dimming in dimmings.first_items(most_predictions_shown) {
+    verb = if dimming.is_sure { "dims" } else { "may dim" }
+    when = stretch_text(to_whole_minutes(dimming.times), local_zone)
+    rows.push(["#{dimming.number}", verb, when])
   }
 
   var text = unicode.format_table(rows, [:right])
@@ -123,13 +127,16 @@ fn predictions(plan: Plan, local_zone: Zone) -> Text {
   if absent.size > most_predictions_shown {
     text.add("No dimming for {absent.size.with_commas()} candidates.\n")
   } else if not absent.is_empty() {
-    text.add("No dimming for {absent.map(index => "#{index + 1}").join(", ")}.\n")
+    text.add("No dimming for {absent.map(number => "#{number}").join(", ")}.\n")
   }
 
   text
 }
 
 fn to_whole_minutes(times: Span) -> Span {
+  claim times.start - minute < result.start <= times.start and result.start % minute == 0
+  claim times.end <= result.end < times.end + minute and result.end % minute == 0
+
   Span { start: times.start.floor_div(minute) * minute, end: times.end.ceil_div(minute) * minute }
 }
 

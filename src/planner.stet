@@ -1,5 +1,6 @@
 // Picks the window that best tells the candidates apart. A window ends with no dimming seen, or
 // with one timed somewhere in it, and each such outcome leaves some of the candidates standing.
+import ./coverage { Coverage }
 import ./forecast { Forecast }
 import ./solver { Candidate }
 import ./span { Span }
@@ -78,29 +79,4 @@ fn Plan.promise(self) -> F64 {
 // Its count at a time is how many candidates a sighting at that time would leave.
 fn agreement(forecasts: [Forecast], window: Span, precision: Size) -> Coverage {
   Coverage(forecasts.flat_map(forecast => forecast.agreeing_times(window, precision)))
-}
-
-// Counts how many of some spans hold a time. Each list is sorted by itself.
-type Coverage { starts: List<Int>, ends: List<Int> }
-
-fn Coverage.new(spans: [Span]) -> Coverage {
-  var starts = spans.map(each => each.start), ends = spans.map(each => each.end)
-  starts.sort_by_int(start => start)
-  ends.sort_by_int(end => end)
-  Coverage { starts, ends }
-}
-
-fn Coverage.count_at(self, time: Int) -> Int {
-  @starts.partition_point(start => start <= time) - @ends.partition_point(end => end < time)
-}
-
-// The count only rises where a span starts.
-fn Coverage.peak(self) -> Int {
-  var peak = 0, ended = 0
-  for index, start in @starts {
-    while @ends[ended] < start { ended += 1 }
-    peak = max(peak, index + 1 - ended)
-  }
-
-  peak
 }

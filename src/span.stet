@@ -2,6 +2,8 @@
 
 pub data Span { start: Int, end: Int } where start <= end
 
+pub spec fn Span.holds(self, time: Int) -> Bool { @start <= time <= @end }
+
 pub fn Span.length(self) -> Int { @end - @start }
 
 pub fn Span.widened(self, margin: Size) -> Span {

@@ -2,7 +2,7 @@
 import ./ephemeris { Cycle, Ephemeris }
 import ./region { Clue, Region, has_a_star }
 import ./solver { Candidate, Evidence, solve }
-import ./span { Span, joined }
+import ./span { Span, joined, reaches }
 
 // Each of `dimmings` is a span in which one or more may come. They aren't cut to fit the window.
 pub data Forecast { dimmings: List<Span>, may_stay_quiet: Bool }
@@ -16,14 +16,31 @@ pub spec fn Forecast.allows_for(self, star: Ephemeris, window: Span, precision: 
   }
 }
 
+pub spec fn Forecast.is_for(self, candidate: Candidate, window: Span, precision: Int) -> Bool {
+  @may_stay_quiet == may_be_quiet(candidate, window) and every star: Ephemeris {
+    if candidate.holds(star) { @allows_for(star, window, precision) }
+  }
+}
+
+// The candidate would be left standing if she saw nothing in the window.
+pub spec fn may_be_quiet(candidate: Candidate, window: Span) -> Bool {
+  any star: Ephemeris { candidate.holds(star) and star.is_quiet_in(window) }
+}
+
+// The candidate would be left standing by a sighting at `time`, give or take `precision`.
+pub spec fn may_be_seen(candidate: Candidate, time: Int, precision: Int) -> Bool {
+  any star: Ephemeris {
+    candidate.holds(star) and any cycle: Cycle {
+      star.lateness(cycle.number, time - precision) >= 0
+        and star.lateness(cycle.number, time + precision) <= 0
+    }
+  }
+}
+
 // This includes the dimmings that come within `precision` of the window, since a timing at its
 // edge wouldn't rule those out.
 pub fn Forecast.new(candidate: Candidate, window: Span, precision: Size) -> Forecast {
-  claim every star: Ephemeris {
-    if candidate.holds(star) { result.allows_for(star, window, precision) }
-  }
-
-  claim result.may_stay_quiet == may_be_quiet(candidate, window)
+  claim result.is_for(candidate, window, precision)
 
   dimmings = dimmings_that_reach(candidate, window.widened(precision))
   may_stay_quiet =
@@ -34,10 +51,6 @@ pub fn Forecast.new(candidate: Candidate, window: Span, precision: Size) -> Fore
   }
 
   Forecast { dimmings: joined(dimmings), may_stay_quiet }
-}
-
-pub spec fn may_be_quiet(candidate: Candidate, window: Span) -> Bool {
-  any star: Ephemeris { candidate.holds(star) and star.is_quiet_in(window) }
 }
 
 fn dimmings_that_reach(candidate: Candidate, reach: Span) -> List<Span> {
@@ -116,9 +129,34 @@ pub fn Forecast.dimmings_in(self, window: Span) -> List<Span> {
   @dimmings.filter_map(times => times.overlap(window))
 }
 
+pub spec fn Forecast.agrees_with(self, time: Int, precision: Int) -> Bool {
+  any times in @dimmings { times.start - precision <= time <= times.end + precision }
+}
+
 // Returns the times in the window at which a sighting would leave the candidate standing.
 pub fn Forecast.agreeing_times(self, window: Span, precision: Size) -> List<Span> {
-  joined(@dimmings.filter_map(times => times.widened(precision).overlap(window)))
+  claim every time: Int {
+    result.count(span => span.holds(time))
+      == Int(window.holds(time) and @agrees_with(time, precision))
+  }
+
+  spans = @dimmings.filter_map(times => times.widened(precision).overlap(window))
+  prove every time: Int {
+    reaches(spans, time) == (window.holds(time) and @agrees_with(time, precision))
+  }
+
+  joined(spans)
+}
+
+pub proof fn agrees_if_it_may_be_seen(
+  forecast: Forecast,
+  candidate: Candidate,
+  window: Span,
+  precision: Int,
+  time: Int,
+) {
+  require forecast.is_for(candidate, window, precision), window.holds(time)
+  claim if may_be_seen(candidate, time, precision) { forecast.agrees_with(time, precision) }
 }
 
 // She's never misled into discarding the true period. If the star fits her evidence as one of the

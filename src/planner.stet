@@ -1,13 +1,45 @@
 // Picks the window that best tells the candidates apart. A window ends with no dimming seen, or
 // with one timed somewhere in it, and each such outcome leaves some of the candidates standing.
+part proofs/planner
+
 import ./coverage { Coverage }
-import ./forecast { Forecast }
+import ./forecast { Forecast, agrees_if_it_may_be_seen, may_be_quiet, may_be_seen }
 import ./solver { Candidate }
 import ./span { Span }
 
 // `most_left` is how many candidates the unluckiest outcome leaves, if her timing is uncertain by
 // `precision`. There's a forecast for each candidate.
 pub data Plan { window: Span, precision: Size, most_left: Int, forecasts: List<Forecast> }
+
+// Each forecast is for the candidate in the same place, and no outcome leaves more than
+// `most_left`.
+pub spec fn Plan.is_safe_for(self, candidates: [Candidate]) -> Bool {
+  are_forecasts_of(@forecasts, candidates, @window, @precision)
+    and count_left_by_quiet(candidates, @window) <= @most_left <= candidates.size
+    and every time: Int {
+      if @window.holds(time) {
+        count_left_by_sighting(candidates, time, @precision) <= @most_left
+      }
+    }
+}
+
+spec fn are_forecasts_of(
+  forecasts: [Forecast],
+  candidates: [Candidate],
+  window: Span,
+  precision: Int,
+) -> Bool {
+  forecasts.size == candidates.size
+    and every i in 0..candidates.size { forecasts[i].is_for(candidates[i], window, precision) }
+}
+
+spec fn count_left_by_quiet(candidates: [Candidate], window: Span) -> Int {
+  candidates.count(candidate => may_be_quiet(candidate, window))
+}
+
+spec fn count_left_by_sighting(candidates: [Candidate], time: Int, precision: Int) -> Int {
+  candidates.count(candidate => may_be_seen(candidate, time, precision))
+}
 
 // Returns the median uncertainty of the sightings, or the larger of the two middle ones.
 pub fn usual_precision(sightings: [Span]) -> Size {
@@ -45,11 +77,22 @@ pub fn best_plan(candidates: [Candidate], windows: [Span], precision: Size) -> P
 }
 
 fn Plan.new(candidates: [Candidate], window: Span, precision: Size) -> Plan {
-  claim result.window == window
+  claim result.window == window and result.precision == precision
+  claim result.is_safe_for(candidates)
 
   forecasts = candidates.map(candidate => Forecast(candidate, window, precision))
   left_by_quiet = forecasts.count(forecast => forecast.may_stay_quiet)
   left_by_sighting = agreement(forecasts, window, precision).peak()
+  prove are_forecasts_of(forecasts, candidates, window, precision)
+  proof quiet_is_counted(forecasts, candidates, window, precision)
+  prove every time: Int {
+    if window.holds(time) {
+      count_left_by_sighting(candidates, time, precision) <= left_by_sighting
+    }
+  } by {
+    sighting_is_counted(forecasts, candidates, window, precision, time)
+  }
+
   Plan { window, precision, most_left: max(left_by_quiet, left_by_sighting), forecasts }
 }
 
@@ -78,5 +121,10 @@ fn Plan.promise(self) -> F64 {
 
 // Its count at a time is how many candidates a sighting at that time would leave.
 fn agreement(forecasts: [Forecast], window: Span, precision: Size) -> Coverage {
+  claim every time: Int {
+    result.depth(time)
+      == forecasts.count(forecast => window.holds(time) and forecast.agrees_with(time, precision))
+  }
+
   Coverage(forecasts.flat_map(forecast => forecast.agreeing_times(window, precision)))
 }

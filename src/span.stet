@@ -22,6 +22,11 @@ pub spec fn covers(spans: [Span], time: Int) -> Bool {
   any span in spans { span.start <= time < span.end }
 }
 
+// Says whether one of the spans holds this instant.
+pub spec fn reaches(spans: [Span], time: Int) -> Bool {
+  any span in spans { span.holds(time) }
+}
+
 // Joins the spans that overlap or touch, and returns them in order.
 pub fn joined(spans: [Span]) -> List<Span> {
   // No gap between two spans is ever bridged, and no time is lost.
@@ -30,10 +35,18 @@ pub fn joined(spans: [Span]) -> List<Span> {
     any run in result { run.start <= span.start and span.end <= run.end }
   }
 
+  // Each instant of a span is in exactly one run, so spans that touch count as one.
+  claim every time: Int {
+    result.count(run => run.holds(time)) == Int(reaches(spans, time))
+  }
+
   var runs = List<Span>()
   sorted = spans.sorted_by(each => each.start)
   for done, span in sorted {
     invariant every time: Int { covers(runs, time) == covers(sorted[..done], time) }
+    invariant every time: Int { reaches(runs, time) == reaches(sorted[..done], time) }
+    invariant are_apart(runs)
+    invariant if runs.last() is some(last) { done > 0 and last.start <= sorted[done - 1].start }
 
     if runs.last() is some(last) and last.overlap(span) is not none {
       runs[runs.size - 1] = Span {
@@ -45,5 +58,24 @@ pub fn joined(spans: [Span]) -> List<Span> {
     }
   }
 
+  prove every time: Int {
+    runs.count(run => run.holds(time)) == Int(reaches(runs, time))
+  } by {
+    one_at_a_time(runs, time)
+  }
+
   runs
+}
+
+spec fn are_apart(spans: [Span]) -> Bool {
+  every j in 0..spans.size {
+    every i in 0..j { spans[i].end < spans[j].start }
+  }
+}
+
+proof fn one_at_a_time(spans: [Span], time: Int) {
+  require are_apart(spans)
+  claim spans.count(span => span.holds(time)) == Int(reaches(spans, time))
+
+  if spans.size > 0 { one_at_a_time(spans[..spans.size - 1], time) }
 }

@@ -118,7 +118,12 @@ pub fn Forecast.prediction(self, window: Span) -> Prediction {
   if not @may_stay_quiet and @dimmings.size == 1 { :dims(inside[0]) } else { :may_dim(inside) }
 }
 
+pub spec fn Forecast.has_dimming_in(self, window: Span) -> Bool {
+  any times in @dimmings { times.start <= window.end and window.start <= times.end }
+}
+
 pub fn Forecast.dimmings_in(self, window: Span) -> List<Span> {
+  claim result.is_empty() == not @has_dimming_in(window)
   claim every star: Ephemeris {
     every cycle: Cycle {
       star.dims_in_one_of(result, cycle.number)
@@ -157,6 +162,28 @@ pub proof fn agrees_if_it_may_be_seen(
 ) {
   require forecast.is_for(candidate, window, precision), window.holds(time)
   claim if may_be_seen(candidate, time, precision) { forecast.agrees_with(time, precision) }
+}
+
+pub proof fn some_outcome_agrees(
+  forecast: Forecast,
+  candidate: Candidate,
+  window: Span,
+  precision: Size,
+) {
+  require forecast.is_for(candidate, window, precision)
+  claim forecast.may_stay_quiet
+    or any time: Int { window.holds(time) and forecast.agrees_with(time, precision) }
+
+  has_a_star(candidate.regions[0])
+  prove every star: Ephemeris {
+    if candidate.holds(star) { star.is_quiet_in(window) or forecast.has_dimming_in(window) }
+  }
+
+  prove every times in forecast.dimmings {
+    if window.start <= times.end {
+      forecast.agrees_with(max(times.start, window.start), precision)
+    }
+  }
 }
 
 // She's never misled into discarding the true period. If the star fits her evidence as one of the

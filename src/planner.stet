@@ -3,7 +3,9 @@
 part proofs/planner
 
 import ./coverage { Coverage }
-import ./forecast { Forecast, agrees_if_it_may_be_seen, may_be_quiet, may_be_seen }
+import ./forecast {
+  Forecast, agrees_if_it_may_be_seen, may_be_quiet, may_be_seen, some_outcome_agrees,
+}
 import ./solver { Candidate }
 import ./span { Span }
 
@@ -21,6 +23,11 @@ pub spec fn Plan.is_safe_for(self, candidates: [Candidate]) -> Bool {
         count_left_by_sighting(candidates, time, @precision) <= @most_left
       }
     }
+}
+
+// A dimming is forecast in the window, and any outcome leaves at most one candidate.
+spec fn Plan.settles_it(self) -> Bool {
+  @most_left == 1 and any forecast in @forecasts { forecast.has_dimming_in(@window) }
 }
 
 spec fn are_forecasts_of(
@@ -41,6 +48,10 @@ spec fn count_left_by_sighting(candidates: [Candidate], time: Int, precision: In
   candidates.count(candidate => may_be_seen(candidate, time, precision))
 }
 
+spec fn count_agreeing(forecasts: [Forecast], window: Span, precision: Int, time: Int) -> Int {
+  forecasts.count(forecast => window.holds(time) and forecast.agrees_with(time, precision))
+}
+
 // Returns the median uncertainty of the sightings, or the larger of the two middle ones.
 pub fn usual_precision(sightings: [Span]) -> Size {
   require sightings.size > 0
@@ -57,12 +68,49 @@ pub fn best_plan(candidates: [Candidate], windows: [Span], precision: Size) -> P
     }
   }
 
+  claim if result is some(plan) { plan.precision == precision and plan.is_safe_for(candidates) }
+
+  // If any window is counted as sure to rule out a candidate, one is chosen.
+  claim if result is none {
+    every window in windows {
+      Plan(candidates, window, precision).most_left == candidates.size
+    }
+  }
+
+  // If any windows would settle it, the soonest of them is chosen.
+  claim every window in windows {
+    if Plan(candidates, window, precision).settles_it() {
+      result is some(plan) and plan.settles_it() and plan.window.start <= window.start
+    }
+  }
+
   // Only the counts are kept, since every window's forecasts would take a lot of memory.
   counts = windows.map(window => Plan(candidates, window, precision).most_left)
   fewest = try counts.min()
 
   var best: Plan? = none, best_promise = 0.0
   for index, window in windows {
+    invariant if best is some(plan) {
+      windows.has(plan.window)
+        and plan.most_left == fewest
+        and plan.precision == precision
+        and plan.is_safe_for(candidates)
+    }
+
+    invariant if best is none and fewest != candidates.size {
+      every i in 0..index { counts[i] != fewest }
+    }
+
+    invariant if fewest == 1 and best is some(plan) {
+      best_promise == if plan.settles_it() { 1.0 } else { 0.0 }
+    }
+
+    invariant every i in 0..index {
+      if fewest == 1 and Plan(candidates, windows[i], precision).settles_it() {
+        best is some(plan) and plan.settles_it() and plan.window.start <= windows[i].start
+      }
+    }
+
     if counts[index] != fewest { continue }
     plan = Plan(candidates, window, precision)
     promise = plan.promise()
@@ -79,6 +127,12 @@ pub fn best_plan(candidates: [Candidate], windows: [Span], precision: Size) -> P
 fn Plan.new(candidates: [Candidate], window: Span, precision: Size) -> Plan {
   claim result.window == window and result.precision == precision
   claim result.is_safe_for(candidates)
+  claim if candidates.size > 0 { result.most_left > 0 }
+
+  // The count is no higher than the forecasts make it.
+  claim result.most_left == count_left_by_quiet(candidates, window) or any time: Int {
+    result.most_left == count_agreeing(result.forecasts, window, precision, time)
+  }
 
   forecasts = candidates.map(candidate => Forecast(candidate, window, precision))
   left_by_quiet = forecasts.count(forecast => forecast.may_stay_quiet)
@@ -93,12 +147,23 @@ fn Plan.new(candidates: [Candidate], window: Span, precision: Size) -> Plan {
     sighting_is_counted(forecasts, candidates, window, precision, time)
   }
 
+  prove if candidates.size > 0 { left_by_quiet > 0 or left_by_sighting > 0 } by {
+    some_outcome_agrees(forecasts[0], candidates[0], window, precision)
+    prove every time: Int {
+      if window.holds(time) and forecasts[0].agrees_with(time, precision) { left_by_sighting > 0 }
+    }
+  }
+
   Plan { window, precision, most_left: max(left_by_quiet, left_by_sighting), forecasts }
 }
 
 // Breaks ties. It estimates how many candidates a sighting would rule out, weighted by the chance
 // of one.
 fn Plan.promise(self) -> F64 {
+  claim if @most_left == 1 {
+    result == if @settles_it() { 1.0 } else { 0.0 }
+  }
+
   // If only one can be left, then any window with a dimming is as good as another.
   if @most_left == 1 {
     may_dim = @forecasts.any(forecast => not forecast.dimmings_in(@window).is_empty())
@@ -122,8 +187,7 @@ fn Plan.promise(self) -> F64 {
 // Its count at a time is how many candidates a sighting at that time would leave.
 fn agreement(forecasts: [Forecast], window: Span, precision: Size) -> Coverage {
   claim every time: Int {
-    result.depth(time)
-      == forecasts.count(forecast => window.holds(time) and forecast.agrees_with(time, precision))
+    result.depth(time) == count_agreeing(forecasts, window, precision, time)
   }
 
   Coverage(forecasts.flat_map(forecast => forecast.agreeing_times(window, precision)))

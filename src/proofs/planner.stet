@@ -27,7 +27,7 @@ proof fn sighting_is_counted(
   require are_forecasts_of(forecasts, candidates, window, precision)
   claim if window.holds(time) {
     count_left_by_sighting(candidates, time, precision)
-      <= forecasts.count(forecast => window.holds(time) and forecast.agrees_with(time, precision))
+      <= count_agreeing(forecasts, window, precision, time)
   }
 
   last = candidates.size - 1

@@ -56,11 +56,20 @@ test "a lone candidate gets its next dimming" {
 // The model. It adds each possible outcome to the evidence, solves again, and counts how many of
 // the candidates still have a period. Returns the highest count.
 fn most_left_by_solving(given: Evidence, window: Span, precision: Size) -> Int {
+  most_left_after(given, window, timings_in(window, precision))
+}
+
+fn timings_in(window: Span, precision: Size) -> List<Span> {
+  List.filled_by(window.end - window.start + 1, offset => {
+    span(window.start + offset - precision, window.start + offset + precision)
+  })
+}
+
+fn most_left_after(given: Evidence, window: Span, timings: [Span]) -> Int {
   candidates = solve(given)
   var outcomes: List<Evidence> = [Evidence { ..given, quiet: given.quiet + [window] }]
-  for time in window.start..=window.end {
-    sighting = span(time - precision, time + precision)
-    outcomes.push(Evidence { ..given, sightings: given.sightings + [sighting] })
+  for timing in timings {
+    outcomes.push(Evidence { ..given, sightings: given.sightings + [timing] })
   }
 
   var most = 0
@@ -109,9 +118,86 @@ test "agrees with solving again after every outcome" (
     expect Plan(candidates, window, precision).most_left == counts[index]
   }
 
+  expect_lowest_is_chosen(candidates, windows, precision, counts)
+}
+
+fn expect_lowest_is_chosen(
+  candidates: [Candidate],
+  windows: [Span],
+  precision: Size,
+  counts: [Int],
+) {
   if choice(candidates, windows, precision) is some((window, most_left)) {
     expect windows.has(window) and most_left == counts.min()
   } else {
     expect counts.all(count => count == candidates.size)
   }
+}
+
+// The most that rounding a forecast outward can explain, which is as if her timing were vaguer by
+// just under 1. This solves on a scale that's finer than any count of cycles in these tests.
+fn most_left_with_rounding(given: Evidence, window: Span, precision: Size) -> Int {
+  scale = 1000
+  Periods { shortest, longest } = given.periods
+  var finer = evidence(
+    shortest.numerator * scale,
+    longest.numerator * scale,
+    given.sightings.map(each => each.scaled(scale)),
+  )
+  finer.quiet = given.quiet.map(each => each.scaled(scale))
+  timings = timings_in(window, precision)
+    .map(each => span((each.start - 1) * scale + 1, (each.end + 1) * scale - 1))
+  most_left_after(finer, window.scaled(scale), timings)
+}
+
+fn Span.scaled(self, scale: Int) -> Span { span(@start * scale, @end * scale) }
+
+type Time = Int where 0 <= it <= 150
+type Stretch = (Time, Digit)
+type Few = List<Stretch> where it.size <= 3
+type Several = List<Stretch> where 2 <= it.size <= 4
+
+// The first window starts as soon as a log allows, which is at the middle of the latest sighting or
+// the end of the latest quiet stretch.
+fn expect_model_agrees(seen: [Stretch], quiet: [Stretch], later: [Stretch], precision: Digit) {
+  var given = evidence(13, 70, seen.sorted().map(((at, margin)) => span(at - margin, at + margin)))
+  given.quiet = quiet.map(((at, length)) => span(at, at + 1 + length))
+
+  var now = 0
+  for (at, _) in seen { now = max(now, at) }
+  for stretch in given.quiet { now = max(now, stretch.end) }
+  var windows: List<Span> = [span(now, now + 5)]
+  for (wait, length) in later { windows.push(span(now + wait, now + wait + 1 + 4 * length)) }
+
+  candidates = solve(given)
+  counts = windows.map(window => Plan(candidates, window, precision).most_left)
+  for index, window in windows {
+    expect counts[index] >= most_left_by_solving(given, window, precision)
+    expect counts[index] <= most_left_with_rounding(given, window, precision)
+  }
+
+  expect_lowest_is_chosen(candidates, windows, precision, counts)
+}
+
+test "agrees with the model on one sighting and several quiet stretches" (
+  seen: Stretch,
+  quiet: Several,
+  later: Few,
+  precision: Digit,
+) {
+  expect_model_agrees([seen], quiet, later, precision)
+}
+
+test "agrees with the model on three or more sightings" (
+  first: Stretch,
+  others: Several,
+  quiet: Few,
+  later: Few,
+  precision: Digit,
+) {
+  expect_model_agrees([first] + others, quiet, later, precision)
+}
+
+test "a dimming that's less than 1 before the window needn't be rounded into it" {
+  expect_model_agrees([(13, 0), (127, 5), (150, 5)], [], [(146, 4)], 0)
 }

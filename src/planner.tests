@@ -159,7 +159,7 @@ type Several = List<Stretch> where 2 <= it.size <= 4
 
 // The first window starts as soon as a log allows, which is at the middle of the latest sighting or
 // the end of the latest quiet stretch.
-fn expect_model_agrees(seen: [Stretch], quiet: [Stretch], later: [Stretch], precision: Digit) {
+fn expect_model_agrees(seen: [(Int, Int)], quiet: [Stretch], later: [Stretch], precision: Digit) {
   var given = evidence(13, 70, seen.sorted().map(((at, margin)) => span(at - margin, at + margin)))
   given.quiet = quiet.map(((at, length)) => span(at, at + 1 + length))
 
@@ -195,9 +195,23 @@ test "agrees with the model on three or more sightings" (
   later: Few,
   precision: Digit,
 ) {
-  expect_model_agrees([first] + others, quiet, later, precision)
+  seen = ([first] + others).map(((at, margin)) => (Int(at), Int(margin)))
+  expect_model_agrees(seen, quiet, later, precision)
+}
+
+test "agrees with the model when a sighting is vaguer than the period" (
+  first: Stretch,
+  vague: Stretch,
+  quiet: Few,
+  precision: Digit,
+) {
+  expect_model_agrees([first, (vague.0, 6 * vague.1)], quiet, [], precision)
 }
 
 test "a dimming that's less than 1 before the window needn't be rounded into it" {
   expect_model_agrees([(13, 0), (127, 5), (150, 5)], [], [(146, 4)], 0)
+}
+
+test "a cycle that's still to come may be earlier than a vague sighting's" {
+  expect_model_agrees([(0, 6), (72, 54)], [(23, 8), (14, 8)], [], 2)
 }

@@ -163,8 +163,7 @@ pub fn Region.narrowed(self, clue: Clue, cycle: Int) -> Region? {
   Region { periods, floors, ceilings }
 }
 
-// Returns a span that holds the cycle's time throughout the region. For a cycle that's later than
-// every clue, it's the shortest such span, to the millisecond.
+// Returns the shortest span, to the millisecond, that holds the cycle's time throughout the region.
 pub fn Region.times_of(self, cycle: Int) -> Span {
   claim every star: Ephemeris {
     if @holds(star) { star.dims_in(result, cycle) }
@@ -174,7 +173,67 @@ pub fn Region.times_of(self, cycle: Int) -> Span {
   for floor in @floors { start = max(start, earliest_time(@periods, floor, cycle)) }
   var end = latest_time(@periods, @ceilings[0], cycle)
   for ceiling in @ceilings { end = min(end, latest_time(@periods, ceiling, cycle)) }
+
+  // A cycle that's between two floors, or two ceilings, is also limited by the line through them.
+  for later in @floors {
+    if later.cycle <= cycle { continue }
+    for earlier in @floors {
+      if earlier.cycle < cycle { start = max(start, earliest_between(earlier, later, cycle)) }
+    }
+  }
+
+  for later in @ceilings {
+    if later.cycle <= cycle { continue }
+    for earlier in @ceilings {
+      if earlier.cycle < cycle { end = min(end, latest_between(earlier, later, cycle)) }
+    }
+  }
+
   Span { start, end }
+}
+
+fn earliest_between(earlier: Bound, later: Bound, cycle: Int) -> Int {
+  require earlier.cycle < cycle < later.cycle
+  claim every period: Period {
+    in_order(period, Bound { cycle, time: result }, earlier)
+      or in_order(period, Bound { cycle, time: result }, later)
+  }
+
+  scaled = i128(later.time - earlier.time) * (cycle - earlier.cycle)
+  gap = Int(scaled.floor_div(later.cycle - earlier.cycle))
+  proof one_side_fits(
+    cycle - earlier.cycle,
+    gap,
+    later.cycle - cycle,
+    later.time - earlier.time - gap,
+  )
+  earlier.time + gap
+}
+
+fn latest_between(earlier: Bound, later: Bound, cycle: Int) -> Int {
+  require earlier.cycle < cycle < later.cycle
+  claim every period: Period {
+    in_order(period, earlier, Bound { cycle, time: result })
+      or in_order(period, later, Bound { cycle, time: result })
+  }
+
+  scaled = i128(later.time - earlier.time) * (later.cycle - cycle)
+  gap = Int(scaled.floor_div(later.cycle - earlier.cycle))
+  proof one_side_fits(
+    later.cycle - cycle,
+    gap,
+    cycle - earlier.cycle,
+    later.time - earlier.time - gap,
+  )
+  later.time - gap
+}
+
+// Of two ratios of time to cycles, any period is at least the lower or at most the higher.
+proof fn one_side_fits(cycles: Int, time: Int, other_cycles: Int, other_time: Int) {
+  require cycles > 0, other_cycles > 0, time * other_cycles <= other_time * cycles
+  claim every period: Period {
+    period.fits_within(-cycles, -time) or period.fits_within(other_cycles, other_time)
+  }
 }
 
 fn earliest_time(periods: Periods, floor: Bound, cycle: Int) -> Int {

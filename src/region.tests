@@ -59,3 +59,28 @@ test "no cycle outside `cycles_for` meets a clue" (time: Time, length: Length, i
     if region.narrowed(clue, cycle) is not none { expect first <= cycle <= last }
   }
 }
+
+test "a cycle between two sightings is as certain as they are" {
+  expect start(20, 60).after(Clue.seen(span(99, 101)), 2).times_of(1) == span(49, 51)
+}
+
+fn Region.may_dim_in(self, start: Int, end: Int, cycle: Int) -> Bool {
+  @narrowed(Clue.seen(span(start, end)), cycle) is not none
+}
+
+data Observation { time: Time, length: Length, is_quiet: Bool, part: u8 }
+
+test "a cycle's times are no wider than rounding makes them" (observations: List<Observation>) {
+  var region = start(7, 40)
+  for each in observations {
+    stretch = span(each.time, each.time + each.length)
+    parts = region.split(if each.is_quiet { Clue.quiet(stretch) } else { Clue.seen(stretch) })
+    if not parts.is_empty() { region = parts[Int(each.part) % parts.size].region }
+  }
+
+  for cycle in -12..=12 {
+    times = region.times_of(cycle)
+    expect region.may_dim_in(times.start, times.start + 1, cycle)
+    expect region.may_dim_in(times.end - 1, times.end, cycle)
+  }
+}

@@ -4,6 +4,9 @@ import ./region { Clue, Region, has_a_star }
 import ./solver { Candidate, Evidence, solve }
 import ./span { Span, joined, reaches }
 
+// A dimming's span is cut off this far from the window, which is about two million years.
+const horizon: Size = 1 << 56
+
 // Each of `dimmings` is a span in which one or more may come. They aren't cut to fit the window.
 pub data Forecast { dimmings: List<Span>, may_stay_quiet: Bool }
 
@@ -56,6 +59,7 @@ pub fn Forecast.new(candidate: Candidate, window: Span, precision: Size) -> Fore
 fn dimmings_that_reach(candidate: Candidate, reach: Span) -> List<Span> {
   claim every region in candidate.regions { lists_dimmings(result, region, reach) }
 
+  limits = reach.widened(horizon)
   var dimmings = List<Span>()
   for done, region in candidate.regions {
     invariant every each in candidate.regions[..done] { lists_dimmings(dimmings, each, reach) }
@@ -71,7 +75,7 @@ fn dimmings_that_reach(candidate: Candidate, reach: Span) -> List<Span> {
         }
       }
 
-      times = region.times_of(cycle)
+      times = region.times_of(cycle, limits) else continue
       if times.overlap(reach) is not none { dimmings.push(times) }
     }
   }

@@ -192,6 +192,7 @@ test "the ends of the calendar, and extreme lengths, don't overflow" with scenar
     log = each(
       "period 1000y to 36000y\nseen 0000-01-01 00:00 +- 0s\nseen 9999-12-30 00:00 +- 1ms",
       "period 36000y to 36000y\nseen 0000-01-01 00:00 +- 36000y",
+      "period 1y to 36000y\nseen 0000-01-11 00:00 +- 0s",
       "period 1ms to 1ms\nseen 0000-01-01 00:00 +- 0s\nseen 9999-12-30 00:00 +- 0s\n"
         + "window 9999-12-30 12:00:00 to 9999-12-30 12:00:01",
     )

@@ -164,32 +164,53 @@ pub fn Region.narrowed(self, clue: Clue, cycle: Int) -> Region? {
 }
 
 // Returns the shortest span, to the millisecond, that holds the cycle's time throughout the region.
-pub fn Region.times_of(self, cycle: Int) -> Span {
+// That can be too long for an Int, so it's cut to `limits`, and is none if it's outside them.
+pub fn Region.times_of(self, cycle: Int, limits: Span) -> Span? {
   claim every star: Ephemeris {
-    if @holds(star) { star.dims_in(result, cycle) }
+    if @holds(star) and star.dims_in(limits, cycle) {
+      result is some(times) and star.dims_in(times, cycle)
+    }
+  }
+
+  start = max(@earliest(cycle), i128(limits.start))
+  end = min(@latest(cycle), i128(limits.end))
+  if start <= end { Span { start: Int(start), end: Int(end) } } else { none }
+}
+
+fn Region.earliest(self, cycle: Int) -> i128 {
+  claim every star: Ephemeris {
+    if @holds(star) { star.lateness(cycle, result) >= 0 }
   }
 
   var start = earliest_time(@periods, @floors[0], cycle)
-  for floor in @floors { start = max(start, earliest_time(@periods, floor, cycle)) }
-  var end = latest_time(@periods, @ceilings[0], cycle)
-  for ceiling in @ceilings { end = min(end, latest_time(@periods, ceiling, cycle)) }
+  for floor in @floors {
+    start = max(start, earliest_time(@periods, floor, cycle))
 
-  // A cycle that's between two floors, or two ceilings, is also limited by the line through them.
-  for later in @floors {
-    if later.cycle <= cycle { continue }
+    // A cycle that's between two floors is also limited by the line through them.
+    if floor.cycle <= cycle { continue }
     for earlier in @floors {
-      if earlier.cycle < cycle { start = max(start, earliest_between(earlier, later, cycle)) }
+      if earlier.cycle < cycle { start = max(start, earliest_between(earlier, floor, cycle)) }
     }
   }
 
-  for later in @ceilings {
-    if later.cycle <= cycle { continue }
+  start
+}
+
+fn Region.latest(self, cycle: Int) -> i128 {
+  claim every star: Ephemeris {
+    if @holds(star) { star.lateness(cycle, result) <= 0 }
+  }
+
+  var end = latest_time(@periods, @ceilings[0], cycle)
+  for ceiling in @ceilings {
+    end = min(end, latest_time(@periods, ceiling, cycle))
+    if ceiling.cycle <= cycle { continue }
     for earlier in @ceilings {
-      if earlier.cycle < cycle { end = min(end, latest_between(earlier, later, cycle)) }
+      if earlier.cycle < cycle { end = min(end, latest_between(earlier, ceiling, cycle)) }
     }
   }
 
-  Span { start, end }
+  end
 }
 
 fn earliest_between(earlier: Bound, later: Bound, cycle: Int) -> Int {
@@ -236,30 +257,32 @@ proof fn one_side_fits(cycles: Int, time: Int, other_cycles: Int, other_time: In
   }
 }
 
-fn earliest_time(periods: Periods, floor: Bound, cycle: Int) -> Int {
+fn earliest_time(periods: Periods, floor: Bound, cycle: Int) -> i128 {
   claim every period: Period {
-    if periods.holds(period) { in_order(period, Bound { cycle, time: result }, floor) }
+    if periods.holds(period) { period.fits_within(floor.cycle - cycle, floor.time - result) }
   }
 
   floor.time + least_time(periods, cycle - floor.cycle)
 }
 
-fn latest_time(periods: Periods, ceiling: Bound, cycle: Int) -> Int {
+fn latest_time(periods: Periods, ceiling: Bound, cycle: Int) -> i128 {
   claim every period: Period {
-    if periods.holds(period) { in_order(period, ceiling, Bound { cycle, time: result }) }
+    if periods.holds(period) {
+      period.fits_within(cycle - ceiling.cycle, result - ceiling.time)
+    }
   }
 
   ceiling.time - least_time(periods, ceiling.cycle - cycle)
 }
 
 // Returns the least that so many cycles can last, rounded down. Both may be negative.
-fn least_time(periods: Periods, cycles: Int) -> Int {
+fn least_time(periods: Periods, cycles: Int) -> i128 {
   claim every period: Period {
     if periods.holds(period) { result * period.denominator <= cycles * period.numerator }
   }
 
   period = if cycles >= 0 { periods.shortest } else { periods.longest }
-  Int((i128(cycles) * period.numerator).floor_div(period.denominator))
+  (i128(cycles) * period.numerator).floor_div(period.denominator)
 }
 
 fn below_all(periods: Periods, floor: Bound, ceilings: [Bound]) -> Periods? {

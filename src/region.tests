@@ -1,3 +1,5 @@
+const all_time = Span { start: Int.min_value(), end: Int.max_value() }
+
 fn span(start: Int, end: Int) -> Span { Span { start, end } }
 
 // Cycle 0 is at 0, give or take 1.
@@ -42,9 +44,16 @@ test "a bound that says nothing new isn't kept" {
 
 test "a later cycle's time is less certain, and is rounded outward" {
   region = start(20, 60).after(Clue.seen(span(98, 102)), 3)
-  expect region.times_of(3) == span(98, 102)
-  expect region.times_of(4) == span(130, 137)
-  expect region.times_of(6) == span(195, 205)
+  expect region.times_of(3, all_time) == span(98, 102)
+  expect region.times_of(4, all_time) == span(130, 137)
+  expect region.times_of(6, all_time) == span(195, 205)
+}
+
+test "a cycle's times are cut to the limits, even if they're too far off for an Int" {
+  region = start(20, 1 << 50)
+  expect region.times_of(1 << 20, all_time) == span((20 << 20) - 1, Int.max_value())
+  expect region.times_of(1, span(30, 40)) == span(30, 40)
+  expect region.times_of(1, span(0, 18)) is none
 }
 
 type Time = Int where -60 <= it <= 60
@@ -61,7 +70,7 @@ test "no cycle outside `cycles_for` meets a clue" (time: Time, length: Length, i
 }
 
 test "a cycle between two sightings is as certain as they are" {
-  expect start(20, 60).after(Clue.seen(span(99, 101)), 2).times_of(1) == span(49, 51)
+  expect start(20, 60).after(Clue.seen(span(99, 101)), 2).times_of(1, all_time) == span(49, 51)
 }
 
 fn Region.may_dim_in(self, start: Int, end: Int, cycle: Int) -> Bool {
@@ -79,7 +88,7 @@ test "a cycle's times are no wider than rounding makes them" (observations: List
   }
 
   for cycle in -12..=12 {
-    times = region.times_of(cycle)
+    times = region.times_of(cycle, all_time) else panic("every cycle has a time")
     expect region.may_dim_in(times.start, times.start + 1, cycle)
     expect region.may_dim_in(times.end - 1, times.end, cycle)
   }

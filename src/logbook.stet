@@ -15,6 +15,7 @@ pub data Mistake { line: Int?, problem: Problem }
 
 pub table Problem | message: Str {
   unknown_line    | "a line starts with zone, period, seen, quiet, nightly or window"
+  stray_break     | "there's a line break here that isn't LF or CR LF"
   repeated        | "there's already a line of this kind"
   no_zone         | "the log has to start with a line such as `zone Europe/Berlin` or `zone UTC`"
   unknown_zone    | "expected the name of a time zone, such as Europe/Berlin or UTC"
@@ -46,6 +47,7 @@ data Draft {
 pub fn parse(text: Str, now: Int) -> Logbook {
   var draft = Draft {}
   for index, line in text.trim_prefix("\u{feff}").lines() {
+    if has_stray_break(line) { fail Mistake { line: index + 1, problem: :stray_break } }
     words = line.cut('#').0.words().list()
     if words.is_empty() { continue }
     draft.add(words[0], words[1..].join(" "), now) catch problem {
@@ -62,6 +64,11 @@ pub fn parse(text: Str, now: Int) -> Logbook {
     evidence: Evidence { periods, sightings, quiet: joined(draft.quiet) },
     schedule: draft.schedule,
   }
+}
+
+// Some editors show these as the end of a line. After a `#`, one would hide the line that follows.
+fn has_stray_break(line: Str) -> Bool {
+  ["\r", "\u{85}", "\u{2028}", "\u{2029}"].any(mark => line.trim().contains(mark))
 }
 
 fn Draft.add(edit self, keyword: Str, rest: Str, now: Int) {

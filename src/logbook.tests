@@ -86,6 +86,12 @@ test "a line that can't be read is named" {
   expect read(header + line) fails Mistake { line: 3, problem: (problem) }
 }
 
+test "a comment can't hide a line behind an unusual line break" {
+  mark = each("\r", "\u{85}", "\u{2028}", "\u{2029}")
+  lines = "seen 2026-01-04 21:30 +- 10m # hazy{mark}seen 2026-01-09 21:30 +- 10m"
+  expect read(header + lines) fails Mistake { line: 3, problem: :stray_break }
+}
+
 test "the zone, the range and a sighting are all needed" {
   expect read("") fails Mistake { line: none, problem: :no_zone }
   expect read("period 1d to 2d") fails Mistake { line: 1, problem: :no_zone }

@@ -24,6 +24,7 @@ pub table Problem | message: Str {
   no_range        | "expected two values with `to` between them"
   no_uncertainty  | "expected a time and its uncertainty, such as `2026-03-04 21:30 +- 10m`"
   bad_time        | "expected a date and a time, such as 2026-03-04 21:30"
+  bad_offset      | "expected one time, and any offset after it has to be from -12:00 to +14:00"
   bad_hours       | "expected two times of day, such as `21:00 to 02:30`"
   repeated_time   | "the clocks showed that time twice, so add its offset, such as +01:00"
   skipped_time    | "the clocks skipped that time"
@@ -137,6 +138,12 @@ fn parse_time(text: Str, local_zone: Zone) -> Int {
   if not text.has(':') { fail Problem.bad_time }
   parsed = zone.parse_iso8601(text) else fail Problem.bad_time
   if parsed.extra_nanos != 0 { fail Problem.too_fine }
+
+  // Otherwise the range 21:30-22:00 would be read as one time, 22 hours behind UTC.
+  if parsed.offset is some(seconds) and not (-12h <= 1s * seconds <= 14h) {
+    fail Problem.bad_offset
+  }
+
   match parsed.moment_in(local_zone) {
     :unique(moment) => moment.ms()
     :ambiguous(_, _) => fail Problem.repeated_time

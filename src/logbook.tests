@@ -32,6 +32,12 @@ test "sightings are put in order, and follow summer time unless they have an off
   ]
 }
 
+test "the furthest offsets in use are read" {
+  lines = "seen 2026-01-04 00:00-12:00 +- 0s\nseen 2026-01-06 00:00+14:00 +- 0s"
+  expect read(header + lines).evidence.sightings
+    == [around("2026-01-04T12:00", 0), around("2026-01-05T10:00", 0)]
+}
+
 test "quiet stretches that touch are one, and a break between them is kept" {
   lines = """
     seen 2026-01-04 21:30 +- 10m
@@ -69,6 +75,9 @@ test "a line that can't be read is named" {
     ("seen 2026-01-04 21:30", Problem.no_uncertainty),
     ("seen 2026-01-04 +- 10m", Problem.bad_time),
     ("seen 2026-02-30 21:30 +- 10m", Problem.bad_time),
+    ("seen 2026-01-04 21:30-22:00 +- 10m", Problem.bad_offset),
+    ("seen 2026-01-04 21:30-12:01 +- 10m", Problem.bad_offset),
+    ("seen 2026-01-04 21:30+14:01 +- 10m", Problem.bad_offset),
     ("seen 2026-10-25 02:30 +- 10m", Problem.repeated_time),
     ("seen 2026-03-29 02:30 +- 10m", Problem.skipped_time),
     ("seen 2026-01-04 21:30 +- 10", Problem.bad_duration),

@@ -123,9 +123,18 @@ fn parse_stretch(text: Str, local_zone: Zone) -> Span {
 
 fn parse_hours(text: Str) -> Hours {
   (from, to) = ends_of(text)
-  start = time.TimeOfDay.parse(from) else fail Problem.bad_hours
-  end = time.TimeOfDay.parse(to) else fail Problem.bad_hours
-  Hours { start, end }
+  Hours { start: parse_time_of_day(from), end: parse_time_of_day(to) }
+}
+
+fn parse_time_of_day(text: Str) -> time.TimeOfDay {
+  clock = time.TimeOfDay.parse(text) else fail Problem.bad_hours
+  if text.cut('.').1 is some(digits)
+      and digits.bytes.find_last_where(digit => digit != '0') is some(last)
+      and last >= 3 {
+    fail Problem.too_fine
+  }
+
+  clock
 }
 
 fn ends_of(text: Str) -> (Str, Str) {
@@ -154,5 +163,9 @@ fn parse_time(text: Str, local_zone: Zone) -> Int {
 fn parse_length(text: Str) -> Size {
   length = time.parse_duration(text) else fail Problem.bad_duration
   if length.micros() % 1000 != 0 { fail Problem.too_fine }
+
+  // It was rounded down to the microsecond, which only shows when its negative is read too.
+  negative = time.parse_duration("-" + text.trim_prefix("+").replace(" ", ""))
+  if negative is some(other) and other.micros() != -length.micros() { fail Problem.too_fine }
   Size.of(length.ms()) else fail Problem.bad_duration
 }

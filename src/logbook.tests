@@ -84,6 +84,9 @@ test "a line that can't be read is named" {
     ("seen 2026-01-04 21:30 +- -10m", Problem.bad_duration),
     ("seen 2026-01-04 21:30 +- 1.5ms", Problem.too_fine),
     ("seen 2026-01-04 21:30:00.0001 +- 1s", Problem.too_fine),
+    ("seen 2026-01-04 21:30 +- 500ns", Problem.too_fine),
+    ("seen 2026-01-04 21:30 +- 1 min 1.0000005 s", Problem.too_fine),
+    ("nightly 21:00 to 02:00:00.0005", Problem.too_fine),
     ("seen 2027-01-07 13:01 +- 10m", Problem.in_the_future),
     ("quiet 2027-01-07 12:00 to 2027-01-07 13:01", Problem.in_the_future),
     ("quiet 2026-01-05 21:00", Problem.no_range),
@@ -93,6 +96,12 @@ test "a line that can't be read is named" {
     ("nightly 9pm to 2am", Problem.bad_hours),
   )
   expect read(header + line) fails Mistake { line: 3, problem: (problem) }
+}
+
+test "zeros past the millisecond, and spaces in a length, do no harm" {
+  expect parse_time_of_day("00:00:00.001000").ms_since_midnight() == 1
+  expect parse_length(each("61.0010000s", "1 min 1.001 s", "+61001000000ns", "PT1M1.001S"))
+    == 61_001
 }
 
 test "a comment can't hide a line behind an unusual line break" {

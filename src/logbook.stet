@@ -1,11 +1,13 @@
 // Reads the observer's log. README.md describes its lines.
+part proofs/logbook
+
 import time
 import tzdata
 import zone { Zone }
 import ./fraction { Periods }
 import ./schedule { Hours, Schedule }
 import ./solver { Evidence }
-import ./span { Span, joined }
+import ./span { Span, covers, joined }
 
 // The sightings are in order of time.
 pub data Logbook { zone: Zone, evidence: Evidence, schedule: Schedule }
@@ -44,15 +46,36 @@ data Draft {
   schedule: Schedule = Schedule {},
 }
 
+// What one line says.
+type Entry =
+  | blank
+  | zone(Zone)
+  | period(Periods)
+  | seen(Span)
+  | quiet(Span)
+  | nightly(Hours)
+  | window(Span)
+
 // Nothing can have been observed after `now`.
 pub fn parse(text: Str, now: Int) -> Logbook {
+  claim if succeeds { result.omits_nothing(lines_of(text), now) }
+  claim if succeeds { result.invents_nothing(lines_of(text), now) }
+
+  lines = lines_of(text)
   var draft = Draft {}
-  for index, line in text.trim_prefix("\u{feff}").lines() {
-    if has_stray_break(line) { fail Mistake { line: index + 1, problem: :stray_break } }
-    words = line.cut('#').0.words().list()
-    if words.is_empty() { continue }
-    draft.add(words[0], words[1..].join(" "), now) catch problem {
+  for index, line in lines {
+    invariant draft.omits_nothing(lines[..index], now)
+    invariant draft.invents_nothing(lines[..index], now)
+
+    draft.add(parse_line(line, draft.zone, now)) catch problem {
       fail Mistake { line: index + 1, problem }
+    }
+
+    prove every each in lines {
+      entry_of(each, none, now) is none
+        or identical(entry_of(each, none, now), entry_of(each, draft.zone, now))
+    } by {
+      zone_changes_nothing(each, draft.zone, now)
     }
   }
 
@@ -67,37 +90,96 @@ pub fn parse(text: Str, now: Int) -> Logbook {
   }
 }
 
-// Some editors show these as the end of a line. After a `#`, one would hide the line that follows.
-fn has_stray_break(line: Str) -> Bool {
-  ["\r", "\u{85}", "\u{2028}", "\u{2029}"].any(mark => line.trim().contains(mark))
+spec fn Logbook.omits_nothing(self, lines: [Str], now: Int) -> Bool {
+  every line in lines {
+    entry_of(line, @zone, now) is some(entry) and match entry {
+      :blank => true
+      :zone(named) => identical(@zone, named)
+      :period(periods) => @evidence.periods == periods
+      :seen(sighting) => @evidence.sightings.has(sighting)
+      :quiet(stretch) => any run in @evidence.quiet {
+        run.start <= stretch.start and stretch.end <= run.end
+      }
+      :nightly(hours) => @schedule.nightly == hours
+      :window(stretch) => @schedule.windows.has(stretch)
+    }
+  }
 }
 
-fn Draft.add(edit self, keyword: Str, rest: Str, now: Int) {
-  if keyword == "zone" {
-    if @zone is not none { fail Problem.repeated }
-    @zone = tzdata.load(rest) else fail Problem.unknown_zone
-    return
+spec fn Logbook.invents_nothing(self, lines: [Str], now: Int) -> Bool {
+  says(lines, @zone, now, :period(@evidence.periods))
+    and (every sighting in @evidence.sightings { says(lines, @zone, now, :seen(sighting)) })
+    and (every time: Int {
+      if covers(@evidence.quiet, time) {
+        any stretch: Span {
+          stretch.start <= time < stretch.end and says(lines, @zone, now, :quiet(stretch))
+        }
+      }
+    })
+    and (every stretch in @schedule.windows { says(lines, @zone, now, :window(stretch)) })
+    and (@schedule.nightly is not some(hours) or says(lines, @zone, now, :nightly(hours)))
+}
+
+spec fn says(lines: [Str], local_zone: Zone?, now: Int, entry: Entry) -> Bool {
+  any line in lines {
+    entry_of(line, local_zone, now) is some(said) and identical(said, entry)
+  }
+}
+
+// This is `parse_line` for claims. It's none if the line is refused.
+fn entry_of(line: Str, local_zone: Zone?, now: Int) -> Entry? {
+  parse_line(line, local_zone, now) catch _ { return none }
+}
+
+fn lines_of(text: Str) -> List<Str> { text.trim_prefix("\u{feff}").lines() }
+
+fn Draft.add(edit self, take entry: Entry) {
+  match entry {
+    :blank => {}
+    :zone(named) => set_once(edit @zone, named)
+    :period(periods) => set_once(edit @periods, periods)
+    :seen(sighting) => @sightings.push(sighting)
+    :quiet(stretch) => @quiet.push(stretch)
+    :nightly(hours) => set_once(edit @schedule.nightly, hours)
+    :window(stretch) => @schedule.windows.push(stretch)
+  }
+}
+
+fn set_once<T>(edit field: T?, take value: T) {
+  if field is not none { fail Problem.repeated }
+  field = value
+}
+
+fn parse_line(line: Str, local_zone: Zone?, now: Int) -> Entry {
+  if has_stray_break(line) { fail Problem.stray_break }
+  words = line.cut('#').0.words().list()
+  if words.is_empty() { return :blank }
+  rest = words[1..].join(" ")
+  if words[0] == "zone" {
+    return :zone(tzdata.load(rest) else fail Problem.unknown_zone)
   }
 
-  local_zone = @zone else fail Problem.no_zone
+  parse_entry(words[0], rest, local_zone else fail Problem.no_zone, now)
+}
+
+fn parse_entry(keyword: Str, rest: Str, local_zone: Zone, now: Int) -> Entry {
   match keyword {
-    "period" => {
-      if @periods is not none { fail Problem.repeated }
-      @periods = parse_periods(rest)
-    }
-    "seen" => @sightings.push(parse_sighting(rest, local_zone, now))
+    "period" => :period(parse_periods(rest))
+    "seen" => :seen(parse_sighting(rest, local_zone, now))
     "quiet" => {
       stretch = parse_stretch(rest, local_zone)
       if stretch.end > now { fail Problem.in_the_future }
-      @quiet.push(stretch)
+      :quiet(stretch)
     }
-    "nightly" => {
-      if @schedule.nightly is not none { fail Problem.repeated }
-      @schedule.nightly = parse_hours(rest)
-    }
-    "window" => @schedule.windows.push(parse_stretch(rest, local_zone))
+    "nightly" => :nightly(parse_hours(rest))
+    "window" => :window(parse_stretch(rest, local_zone))
     else => fail Problem.unknown_line
   }
+}
+
+// Some editors show these as the end of a line. After a `#`, one would hide the line that follows.
+fn has_stray_break(line: Str) -> Bool {
+  ["\r", "\u{85}", "\u{2028}", "\u{2029}"].any(mark => line.trim().contains(mark))
 }
 
 fn parse_periods(text: Str) -> Periods {

@@ -1,0 +1,31 @@
+// Invariants and lemmas for the log's claims.
+part of logbook
+
+spec fn Draft.has(self, entry: Entry) -> Bool {
+  match entry {
+    :blank => true
+    :zone(named) => @zone is some(known) and identical(known, named)
+    :period(periods) => @periods == periods
+    :seen(sighting) => @sightings.has(sighting)
+    :quiet(stretch) => @quiet.has(stretch)
+    :nightly(hours) => @schedule.nightly == hours
+    :window(stretch) => @schedule.windows.has(stretch)
+  }
+}
+
+spec fn Draft.omits_nothing(self, lines: [Str], now: Int) -> Bool {
+  every line in lines { entry_of(line, @zone, now) is some(entry) and @has(entry) }
+}
+
+spec fn Draft.invents_nothing(self, lines: [Str], now: Int) -> Bool {
+  every entry: Entry {
+    if @has(entry) and entry is not :blank { says(lines, @zone, now, entry) }
+  }
+}
+
+// A line that could be read before the zone was known means the same afterward.
+proof fn zone_changes_nothing(line: Str, local_zone: Zone?, now: Int) {
+  claim if entry_of(line, none, now) is some(entry) {
+    entry_of(line, local_zone, now) is some(again) and identical(again, entry)
+  }
+}

@@ -9,7 +9,7 @@ import ./schedule { Hours, Schedule }
 import ./solver { Evidence }
 import ./span { Span, covers, joined }
 
-// The sightings are in order of time.
+// The sightings are in order of time, with the more precise first if two tie.
 pub data Logbook { zone: Zone, evidence: Evidence, schedule: Schedule }
 
 // `line` is none if the mistake is a line that's missing.
@@ -81,7 +81,7 @@ pub fn parse(text: Str, now: Int) -> Logbook {
 
   local_zone = draft.zone else fail Mistake { line: none, problem: :no_zone }
   periods = draft.periods else fail Mistake { line: none, problem: :no_period }
-  sightings = draft.sightings.sorted_by(sighting => sighting.start + sighting.end)
+  sightings = draft.sightings.sorted_by(sighting => (sighting.start + sighting.end, sighting.end))
   if sightings.is_empty() { fail Mistake { line: none, problem: :no_sighting } }
   Logbook {
     zone: local_zone,

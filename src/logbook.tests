@@ -32,6 +32,11 @@ test "sightings are put in order, and follow summer time unless they have an off
   ]
 }
 
+test "of two sightings at one time, the more precise is first" {
+  lines = "seen 2026-01-04 21:30Z +- 9m\nseen 2026-01-04 21:30Z +- 1m"
+  expect read(header + lines).evidence.sightings[0] == around("2026-01-04T21:30", minute)
+}
+
 test "the furthest offsets in use are read" {
   lines = "seen 2026-01-04 00:00-12:00 +- 0s\nseen 2026-01-06 00:00+14:00 +- 0s"
   expect read(header + lines).evidence.sightings
@@ -126,4 +131,96 @@ test "a damaged log is read or refused, and never panics" (position: u16, byte: 
   index = Int(position) % bytes.size
   if byte is some(new) { bytes[index] = new } else { bytes.truncate(index) }
   _ = read(bytes.utf8_lossy()) catch _ { return }
+}
+
+// Times are counted in steps from the evening before Berlin's clocks go back, so that they often
+// tie.
+const step = 1_800_250
+type Step = Int where 0 <= it <= 20
+type Kind = seen | quiet | window
+type Style = plain | in_utc | padded | commented
+
+// `place` says where the line goes in the log.
+data Line { kind: Kind, at: Step, length: Step, style: Style, place: u8 }
+
+fn Line.span(self) -> Span {
+  at = utc("2026-10-24T20:00") + @at * step
+  if @kind is :seen {
+    return Span { start: at - @length * 1500, end: at + @length * 1500 }
+  }
+
+  Span { start: at, end: at + (@length % 4 + 1) * step }
+}
+
+// Writes a time on Berlin's clock, without asking the library that `parse` uses.
+fn Line.time_text(self, at: Int) -> Text {
+  if @style is :in_utc { return time.format(Moment.from_ms(at)) }
+  since_change = at - utc("2026-10-25T01:00")
+  hours_ahead = if since_change < 0 { 2 } else { 1 }
+  clock = Moment.from_ms(at + hours_ahead * 60 * minute)
+  offset = if -60 * minute <= since_change < 60 * minute { "+0{hours_ahead}:00" } else { "" }
+  "{time.date(clock)} {time.time_of_day(clock)}{offset}"
+}
+
+fn Line.text(self) -> Text {
+  Span { start, end } = @span()
+  text = if @kind is :seen {
+    "seen {@time_text((start + end) / 2)} +- {F64(end - start) / 2000.0}s"
+  } else {
+    "{@kind.name} {@time_text(start)} to {@time_text(end)}"
+  }
+
+  match @style {
+    :plain | :in_utc => text
+    :padded => " {text.replace(" ", " \t").replace("+-", "+/-")}\r"
+    :commented => "{text.replace("+-", "±")} # seen 2026-01-04 21:30 +- 10m"
+  }
+}
+
+// Returns a log's lines. `places` are for its `period` and `nightly` lines.
+fn written(lines: [Line], places: (u8, u8)) -> List<Text> {
+  var placed = lines.map(line => (line.place, line.text()))
+  placed.push((places.0, "period 12h to 2.5d"))
+  placed.push((places.1, "nightly 21:00 to 02:30"))
+  var texts: List<Text> = ["# Algol", "", "zone Europe/Berlin"]
+  texts.append(placed.sorted().map(((_, text)) => text))
+  texts
+}
+
+fn spans_of(lines: [Line], kind: Kind) -> List<Span> {
+  lines.filter(line => line.kind == kind).map(line => line.span())
+}
+
+fn in_order(spans: [Span]) -> List<Span> {
+  spans.sorted_by(span => (span.start + span.end, span.end))
+}
+
+test "each line reaches the solver unchanged, in any order and style" (
+  first: Line,
+  others: List<Line>,
+  places: (u8, u8),
+) {
+  lines = [Line { ..first, kind: :seen }] + others
+  log = read(written(lines, places).join("\n"))
+  expect log.evidence.periods == Periods.between(day / 2, day * 5 / 2)
+  expect log.evidence.sightings == in_order(spans_of(lines, :seen))
+  expect log.evidence.quiet == joined(spans_of(lines, :quiet))
+  expect in_order(log.schedule.windows) == in_order(spans_of(lines, :window))
+  expect log.schedule.nightly?.start == time.TimeOfDay.of(21, 0, 0)
+  expect log.schedule.nightly?.end == time.TimeOfDay.of(2, 30, 0)
+}
+
+test "a line that has lost or gained a word is named, wherever it is" (
+  lines: List<Line>,
+  places: (u8, u8),
+  which: (u8, u8),
+  is_lost: Bool,
+) {
+  var texts = written(lines, places)
+  index = 2 + Int(which.0) % (texts.size - 2)
+  var words = texts[index].cut('#').0.words().map(word => "{word}")
+  at = Int(which.1) % words.size
+  if is_lost { _ = words.remove(at) } else { words.insert(at + 1, "maybe") }
+  texts[index] = words.join(" ")
+  expect read(texts.join("\n")) fails Mistake { line: (index + 1), .. }
 }

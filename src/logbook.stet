@@ -4,9 +4,10 @@ part proofs/logbook
 import time
 import tzdata
 import zone { Zone }
+import ./ephemeris { Cycle, Ephemeris }
 import ./fraction { Periods }
 import ./schedule { Hours, Schedule }
-import ./solver { Evidence }
+import ./solver { Evidence, solve, true_evidence_keeps_the_period }
 import ./span { Span, covers, joined }
 
 // The sightings are in order of time, with the more precise first if two tie.
@@ -250,4 +251,27 @@ fn parse_length(text: Str) -> Size {
   negative = time.parse_duration("-" + text.trim_prefix("+").replace(" ", ""))
   if negative is some(other) and other.micros() != -length.micros() { fail Problem.too_fine }
   Size.of(length.ms()) else fail Problem.bad_duration
+}
+
+// The line is true of the star. Those that aren't evidence are true of any.
+spec fn Entry.is_true_of(self, star: Ephemeris) -> Bool {
+  match self {
+    :period(periods) => periods.holds(star.period)
+    :seen(sighting) => any cycle: Cycle { star.dims_in(sighting, cycle.number) }
+    :quiet(stretch) => every cycle: Cycle { not star.dims_in(stretch, cycle.number) }
+    :blank | :zone(_) | :nightly(_) | :window(_) => true
+  }
+}
+
+// If every line that she wrote is true of the star, its period is listed, whatever their order.
+pub proof fn a_true_log_keeps_the_true_period(text: Str, now: Int, star: Ephemeris) {
+  claim if parse(text, now) returns log {
+    if every entry: Entry {
+      if says(lines_of(text), log.zone, now, entry) { entry.is_true_of(star) }
+    } {
+      any candidate in solve(log.evidence) { candidate.periods.holds(star.period) }
+    }
+  }
+
+  if parse(text, now) returns log { true_evidence_keeps_the_period(log.evidence, star) }
 }

@@ -314,13 +314,45 @@ pub proof fn the_true_period_is_listed(evidence: Evidence, watched: [Span], trut
     any candidate in solve(evidence) { candidate.periods.holds(truth.star.period) }
   }
 
-  first = truth.cycles[0]
-  period = truth.star.period
-  star = Ephemeris { epoch: truth.star.epoch + first * period.numerator, period }
-  renumbered = Explanation { star, cycles: truth.cycles.map(cycle => cycle - first) }
-  prove has_sightings(renumbered, evidence.sightings)
-  prove every run in joined(watched) { star.is_quiet_in(run) } by {
-    joining_adds_no_time(watched, run, truth.star)
-    renumbering_stays_quiet(truth.star, first, run)
+  true_evidence_keeps_the_period(evidence, truth.star)
+  prove every i in 0..evidence.sightings.size {
+    truth.star.dims_in(evidence.sightings[i], Cycle { number: truth.cycles[i] }.number)
+  }
+}
+
+// The same, without knowing the sightings' cycles or how the quiet stretches were joined.
+pub proof fn true_evidence_keeps_the_period(evidence: Evidence, star: Ephemeris) {
+  claim if evidence.is_true_of(star) {
+    any candidate in solve(evidence) { candidate.periods.holds(star.period) }
+  }
+
+  if evidence.is_true_of(star) {
+    cycles = evidence.sightings.map(sighting => first_cycle_from(star, sighting.start))
+    truth = Explanation { star, cycles }
+    prove every sighting in evidence.sightings {
+      star.dims_in(sighting, first_cycle_from(star, sighting.start))
+    } by {
+      the_first_cycle_will_do(star, sighting)
+    }
+
+    prove every run in evidence.quiet { star.is_quiet_in(run) } by { quiet_throughout(star, run) }
+    can_count_from_the_first(evidence, truth)
+  }
+}
+
+pub spec fn Evidence.is_true_of(self, star: Ephemeris) -> Bool {
+  @periods.holds(star.period)
+    and (every sighting in @sightings {
+      any cycle: Cycle { star.dims_in(sighting, cycle.number) }
+    })
+    and every time: Int {
+      if covers(@quiet, time) { is_in_a_quiet_stretch(star, time) }
+    }
+}
+
+spec fn is_in_a_quiet_stretch(star: Ephemeris, time: Int) -> Bool {
+  any stretch: Span {
+    stretch.start <= time < stretch.end
+      and every cycle: Cycle { not star.dims_in(stretch, cycle.number) }
   }
 }

@@ -61,13 +61,46 @@ proof fn quiet_needs_a_long_period(star: Ephemeris, stretch: Span) {
   if star.period.numerator > 0 { quiet_is_a_clue(star, stretch) }
 }
 
-proof fn joining_adds_no_time(watched: [Span], run: Span, star: Ephemeris) {
-  require every time: Int {
-    if run.start <= time < run.end { covers(watched, time) }
+spec fn first_cycle_from(star: Ephemeris, time: Int) -> Int {
+  if star.period.numerator > 0 {
+    -star.lateness(0, time).floor_div(star.period.numerator)
+  } else {
+    0
+  }
+}
+
+proof fn the_first_cycle_will_do(star: Ephemeris, span: Span) {
+  require star.period.numerator > 0, any cycle: Cycle { star.dims_in(span, cycle.number) }
+  claim star.dims_in(span, first_cycle_from(star, span.start))
+
+  prove every cycle: Cycle {
+    if star.dims_in(span, cycle.number) { first_cycle_from(star, span.start) <= cycle.number }
+  }
+}
+
+proof fn can_count_from_the_first(evidence: Evidence, truth: Explanation) {
+  require evidence.is_fitted_by(truth)
+  claim any theory: Explanation {
+    evidence.is_fitted_by(theory)
+      and theory.cycles[0] == 0
+      and theory.star.period == truth.star.period
   }
 
-  require every stretch in watched {
-    every cycle: Cycle { not star.dims_in(stretch, cycle.number) }
+  first = truth.cycles[0]
+  period = truth.star.period
+  star = Ephemeris { epoch: truth.star.epoch + first * period.numerator, period }
+  renumbered = Explanation { star, cycles: truth.cycles.map(cycle => cycle - first) }
+  prove has_sightings(renumbered, evidence.sightings)
+  prove every run in evidence.quiet { star.is_quiet_in(run) } by {
+    renumbering_stays_quiet(truth.star, first, run)
+  }
+
+  prove evidence.is_fitted_by(renumbered)
+}
+
+proof fn quiet_throughout(star: Ephemeris, run: Span) {
+  require every time: Int {
+    if run.start <= time < run.end { is_in_a_quiet_stretch(star, time) }
   }
 
   claim star.is_quiet_in(run)
@@ -76,7 +109,7 @@ proof fn joining_adds_no_time(watched: [Span], run: Span, star: Ephemeris) {
     star.lateness(cycle.number, run.start) <= 0 or star.lateness(cycle.number, run.end) >= 0
   } by {
     time = star.lateness(cycle.number, 0).floor_div(star.period.denominator)
-    prove covers(watched, time)
+    prove if run.start <= time < run.end { is_in_a_quiet_stretch(star, time) }
   }
 }
 

@@ -6,6 +6,7 @@ import time
 import ./logbook { Logbook, Mistake }
 import ./planner
 import ./report
+import ./schedule { Schedule }
 import ./solver { Candidate }
 
 // Finds every period that fits scattered timings of a repeating event, and picks the upcoming
@@ -51,6 +52,22 @@ fn advise(log: Logbook, candidates: [Candidate], now: Int, nights: Size) -> Text
 }
 
 fn main() -> u8 {
+  // The other modules' claims only reach her if each step is given what the one before returned.
+  claim before solver.solve(evidence) {
+    last logbook.parse returned log and evidence == log.evidence
+  }
+
+  claim before report.candidate_list(_, listed) {
+    last solver.solve returned found and listed == found
+  }
+
+  claim before report.advice(plan, _, _, _) {
+    if plan is some(chosen) {
+      (last solver.solve returned found and chosen.is_safe_for(found))
+        and (last Schedule.upcoming returned windows and windows.has(chosen.window))
+    }
+  }
+
   options = cli.read<Options>("eclipses") catch e { return cli.report(e) }
   text = read_log(options.log) catch e { return io.report(exit_bad_input, "eclipses: {e}") }
   now = (options.now?.moment() else Clock.now()).ms()

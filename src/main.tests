@@ -186,6 +186,98 @@ test "a simulated star is among the candidates, and its forecast comes true" (
   }
 }
 
+// Reads the words of "2020-01-16 21:00 to 23:00 UTC", whose end may have a date too, as seconds.
+fn printed_stretch(words: [Str]) -> (Int, Int) {
+  end_date = if words.size == 6 { words[3] } else { words[0] }
+  (second_of(words[0], words[1]), second_of(end_date, words[words.size - 2]))
+}
+
+fn second_of(date: Str, clock: Str) -> Int {
+  (time.parse("{date}T{clock}:00Z") else panic("a printed time is valid")).seconds()
+}
+
+// Compares a printed fraction of a day with some seconds. The sign of the result says which is
+// more.
+fn excess(days: Str, seconds: Int) -> i128 {
+  (over, under) = days.cut('/')
+  i128.parse(over) * 86_400 - i128.parse(under else "1") * seconds
+}
+
+type FewTimings = List<(Gap, Error)> where it.size <= 3
+type Hour = Int where 0 <= it <= 23
+
+test "what's printed of a simulated star comes true" (
+  period: Seconds,
+  timings: FewTimings,
+  hours_to_wait: u8,
+  dusk: Hour,
+) with scenarios {
+  // A damaged log would be about some other star.
+  run_as_written()
+
+  epoch = 1_700_000_000
+  var text = "zone UTC\nperiod {period * 9 / 10}s to {period * 11 / 10}s\n"
+  text.add("nightly {dusk.zero_pad(2)}:00 to {((dusk + 6) % 24).zero_pad(2)}:00\n")
+  text.add("seen {at_second(epoch)} +- 1m\n")
+  var cycles = "0", cycle = 0
+  for (gap, error) in timings {
+    cycle += gap
+    text.add("seen {at_second(epoch + cycle * period + error)} +- 10m\n")
+    cycles.add(" {cycle}")
+  }
+
+  today = epoch + cycle * period + (Int(hours_to_wait) + 1) * 3600
+  with_tool(() => {
+    ran = run_command("- --now {at_second(today)}", input: text)
+    expect ran.exit_code == 0
+    parts = ran.stdout.split_text("\n\n").list()
+    rows = parts[1].lines()[1..]
+      .map(line => line.words().list())
+      .filter(row => row[7..].join(" ") == cycles)
+    expect rows.size == 1 and excess(rows[0][4], period) <= 0 <= excess(rows[0][6], period)
+    if parts[2].starts_with("Of 30 upcoming windows, none") { return }
+
+    (start, end) = printed_stretch(parts[2].lines()[0].words().list()[5..])
+    expect end > today and end % 86_400 == (dusk + 6) % 24 * 3600
+    expect start == max(end - 6 * 3600, today - today % 60)
+
+    var dimmings = List<Int>()
+    for each in (max(start, today) - epoch).ceil_div(period)..=(end - epoch) / period {
+      dimmings.push(epoch + each * period)
+    }
+
+    expect_predicted(parts[3].lines(), "#{rows[0][0]}", dimmings)
+  })
+}
+
+fn expect_predicted(advice: [Str], number: Str, dimmings: [Int]) {
+  var predicted = List<(Int, Int)>()
+  for line in advice {
+    words = line.words().map(word => word.trim_suffix(",").trim_suffix("."))
+    if not words.has(number) { continue }
+    if words[0] == "No" {
+      expect dimmings.is_empty()
+    } else if words[1] == "dims" {
+      expect not dimmings.is_empty()
+      predicted.push(printed_stretch(words[2..]))
+    } else {
+      predicted.push(printed_stretch(words[3..]))
+    }
+  }
+
+  is_cut_short = advice.any(line => line.ends_with(" more"))
+  expect is_cut_short or dimmings.all(at => predicted.any(((from, to)) => from <= at <= to))
+}
+
+test "without --now, it plans from the clock" with scenarios {
+  with_tool(() => {
+    // A test's clock starts just after 09:00 on 2027-03-01.
+    log = "zone UTC\nperiod 1d to 1d\nseen 2020-01-01 22:00 +- 30m"
+    expect run_command("-", input: log).stdout
+      .ends_with("#1  dims  2027-03-01 21:30 to 22:30 UTC\n")
+  })
+}
+
 // A Duration holds a little over 36,000 years, and a longer length is refused as it is read.
 test "the ends of the calendar, and extreme lengths, don't overflow" with scenarios {
   with_tool(() => {

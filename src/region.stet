@@ -172,17 +172,17 @@ pub fn Region.times_of(self, cycle: Int, limits: Span) -> Span? {
     }
   }
 
-  start = max(@earliest(cycle), i128(limits.start))
-  end = min(@latest(cycle), i128(limits.end))
+  start = @earliest(cycle, limits.start)
+  end = @latest(cycle, limits.end)
   if start <= end { Span { start: Int(start), end: Int(end) } } else { none }
 }
 
-fn Region.earliest(self, cycle: Int) -> i128 {
+fn Region.earliest(self, cycle: Int, limit: Int) -> i128 {
   claim every star: Ephemeris {
-    if @holds(star) { star.lateness(cycle, result) >= 0 }
+    if @holds(star) { result == limit or star.lateness(cycle, result) >= 0 }
   }
 
-  var start = earliest_time(@periods, @floors[0], cycle)
+  var start = i128(limit)
   for floor in @floors {
     start = max(start, earliest_time(@periods, floor, cycle))
 
@@ -196,12 +196,12 @@ fn Region.earliest(self, cycle: Int) -> i128 {
   start
 }
 
-fn Region.latest(self, cycle: Int) -> i128 {
+fn Region.latest(self, cycle: Int, limit: Int) -> i128 {
   claim every star: Ephemeris {
-    if @holds(star) { star.lateness(cycle, result) <= 0 }
+    if @holds(star) { result == limit or star.lateness(cycle, result) <= 0 }
   }
 
-  var end = latest_time(@periods, @ceilings[0], cycle)
+  var end = i128(limit)
   for ceiling in @ceilings {
     end = min(end, latest_time(@periods, ceiling, cycle))
     if ceiling.cycle <= cycle { continue }

@@ -22,6 +22,12 @@ test "a window that's longer than the period can't stay quiet, though no one cyc
     == Forecast { dimmings: [span(197, 203), span(295, 305)], may_stay_quiet: false }
 }
 
+test "a cycle that only the first sighting would allow in the window is left out" {
+  periods = Periods.between(100, 100) else panic("the test's range is valid")
+  sharpened = solve(Evidence { periods, sightings: [span(-40, 40), span(99, 101)], quiet: [] })[0]
+  expect Forecast(sharpened, span(190, 270), 0).dimmings == [span(199, 201)]
+}
+
 test "a rough timing at the window's edge agrees with a dimming just outside" {
   window = span(205, 250)
   expect Forecast(candidate(), window, 5).agreeing_times(window, 5) == [span(205, 208)]

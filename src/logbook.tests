@@ -109,6 +109,11 @@ test "zeros past the millisecond, and spaces in a length, do no harm" {
     == 61_001
 }
 
+test "she can log what happened just now" {
+  lines = "seen 2027-01-07 13:00 +- 10m\nquiet 2027-01-07 12:00 to 2027-01-07 13:00"
+  expect read(header + lines) succeeds
+}
+
 test "a comment can't hide a line behind an unusual line break" {
   mark = each("\r", "\u{85}", "\u{2028}", "\u{2029}")
   lines = "seen 2026-01-04 21:30 +- 10m # hazy{mark}seen 2026-01-09 21:30 +- 10m"

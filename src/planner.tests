@@ -42,6 +42,23 @@ test "if no window is sure to help, the likeliest is picked" {
   expect choice(aliases(290), [span(850, 898), span(1450, 1502)]) == (span(1450, 1502), 2)
 }
 
+// Each list has one candidate's dimmings.
+fn promise_of(dimmings: [List<Span>]) -> F64 {
+  forecasts = dimmings.map(spans => Forecast { dimmings: spans, may_stay_quiet: true })
+  Plan { window: span(0, 20), precision: 0, most_left: forecasts.size, forecasts }.promise()
+}
+
+test "a sighting that would rule out more candidates is more promising" {
+  expect promise_of([[span(1, 2)], [span(8, 9)], []]) > promise_of([[span(1, 2)], [span(1, 2)], []])
+}
+
+test "candidates may be told apart early, late or midway through a span" {
+  expect promise_of([[span(0, 20)], [span(5, 20)]]) > 0.0
+  expect promise_of([[span(0, 20)], [span(0, 15)]]) > 0.0
+  expect promise_of([[span(0, 20)], [span(0, 2), span(18, 20)]]) > 0.0
+  expect promise_of([[span(0, 20)], [span(0, 20)]]) == 0.0
+}
+
 test "no window is picked if the candidates agree in all of them" {
   expect choice(aliases(190), [span(650, 750), span(1150, 1250)], precision: 5) is none
   expect choice(aliases(190), []) is none

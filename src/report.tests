@@ -1,5 +1,6 @@
 import time
 import tzdata
+import ./forecast { Forecast }
 
 test "an exact period is in lowest terms" {
   expect exact_days(Fraction { numerator: 6 * day, denominator: 3 }) == "2"
@@ -28,4 +29,29 @@ test "a stretch names both offsets if the clocks change in it" {
   start = (time.parse("2026-10-25T00:30:00Z") else panic("that's a time")).ms()
   expect stretch_text(Span { start, end: start + 60 * minute }, berlin)
     == "2026-10-25 02:30 CEST to 02:30 CET"
+}
+
+test "a precision that isn't whole minutes is shown in full" {
+  expect length_text(90 * minute) == "90m"
+  expect length_text(30_000) == "30s"
+}
+
+// The first `dimming` candidates dim, each a minute before the last, and `absent` others don't.
+fn predicted_lines(dimming: Size, absent: Size) -> List<Text> {
+  var forecasts = List.filled_by(dimming, index => {
+    at = (20 - index) * minute
+    Forecast { dimmings: [Span { start: at, end: at }], may_stay_quiet: false }
+  })
+
+  forecasts.grow_by(absent, Forecast { dimmings: [], may_stay_quiet: true })
+  plan = Plan { window: Span { start: 0, end: day }, precision: 0, most_left: absent, forecasts }
+  predictions(plan, Zone.new_utc()).lines().map(line => "{line}")
+}
+
+test "the soonest 12 dimmings are shown, and the rest are counted" {
+  lines = predicted_lines(15, 13)
+  expect lines[0] == "#15  dims  1970-01-01 00:06 to 00:06 UTC"
+  expect lines[11] == " #4  dims  1970-01-01 00:17 to 00:17 UTC"
+  expect lines[12..] == ["and 3 more", "No dimming for 13 candidates."]
+  expect predicted_lines(12, 12)[12].starts_with("No dimming for #13, #14, ")
 }

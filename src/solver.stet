@@ -69,6 +69,8 @@ pub fn solve(evidence: Evidence) -> List<Candidate> {
     }
   }
 
+  claim result.sorted((a, b) => a.periods.shortest.is_below(b.periods.shortest))
+
   branches = search(evidence)
   spec found = branches
   var candidates = gathered(branches)

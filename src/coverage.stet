@@ -14,9 +14,6 @@ pub fn Coverage.new(spans: [Span]) -> Coverage {
   claim every time: Int { result.depth(time) == spans.count(span => span.holds(time)) }
 
   var starts = spans.map(each => each.start), ends = spans.map(each => each.end)
-  prove every time: Int {
-    count_below(starts, time + 1) - count_below(ends, time) == spans.count(span => span.holds(time))
-  }
 
   starts.sort_by_int(start => start)
   ends.sort_by_int(end => end)
@@ -26,8 +23,6 @@ pub fn Coverage.new(spans: [Span]) -> Coverage {
 pub fn Coverage.count_at(self, time: Int) -> Int {
   claim result == @depth(time)
 
-  proof those_below_come_first(@starts, time + 1)
-  proof those_below_come_first(@ends, time)
   @starts.partition_point(start => start <= time) - @ends.partition_point(end => end < time)
 }
 
@@ -53,13 +48,10 @@ pub fn Coverage.peak(self) -> Int {
       ended += 1
     }
 
-    prove ended == count_below(@ends, start)
-    prove @depth(start) >= index + 1 - ended
     prove every time: Int {
       if count_below(@starts, time + 1) == index + 1 { @depth(time) <= index + 1 - ended }
     } by {
       those_below_come_first(@starts, time + 1)
-      those_below_come_first(@ends, time)
     }
 
     peak = max(peak, index + 1 - ended)

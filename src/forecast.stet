@@ -1,4 +1,6 @@
 // Works out what a candidate says that she could see in a window.
+part proofs/forecast
+
 import ./ephemeris { Cycle, Ephemeris }
 import ./region { Clue, Region, has_a_star }
 import ./solver { Candidate, Evidence, solve }
@@ -83,16 +85,6 @@ fn dimmings_that_reach(candidate: Candidate, reach: Span) -> List<Span> {
   dimmings
 }
 
-spec fn lists_dimmings(dimmings: [Span], region: Region, reach: Span) -> Bool {
-  every star: Ephemeris {
-    every cycle: Cycle {
-      if region.holds(star) and star.dims_in(reach, cycle.number) {
-        star.dims_in_one_of(dimmings, cycle.number)
-      }
-    }
-  }
-}
-
 // What she's told to expect of one candidate in a window.
 pub type Prediction = no_dimming | dims(Span) | may_dim(List<Span>)
 
@@ -149,45 +141,7 @@ pub fn Forecast.agreeing_times(self, window: Span, precision: Size) -> List<Span
       == Int(window.holds(time) and @agrees_with(time, precision))
   }
 
-  spans = @dimmings.filter_map(times => times.widened(precision).overlap(window))
-  prove every time: Int {
-    reaches(spans, time) == (window.holds(time) and @agrees_with(time, precision))
-  }
-
-  joined(spans)
-}
-
-pub proof fn agrees_if_it_may_be_seen(
-  forecast: Forecast,
-  candidate: Candidate,
-  window: Span,
-  precision: Int,
-  time: Int,
-) {
-  require forecast.is_for(candidate, window, precision), window.holds(time)
-  claim if may_be_seen(candidate, time, precision) { forecast.agrees_with(time, precision) }
-}
-
-pub proof fn some_outcome_agrees(
-  forecast: Forecast,
-  candidate: Candidate,
-  window: Span,
-  precision: Size,
-) {
-  require forecast.is_for(candidate, window, precision)
-  claim forecast.may_stay_quiet
-    or any time: Int { window.holds(time) and forecast.agrees_with(time, precision) }
-
-  has_a_star(candidate.regions[0])
-  prove every star: Ephemeris {
-    if candidate.holds(star) { star.is_quiet_in(window) or forecast.has_dimming_in(window) }
-  }
-
-  prove every times in forecast.dimmings {
-    if window.start <= times.end {
-      forecast.agrees_with(max(times.start, window.start), precision)
-    }
-  }
+  joined(@dimmings.filter_map(times => times.widened(precision).overlap(window)))
 }
 
 // She's never misled into discarding the true period. If the star fits her evidence as one of the

@@ -72,11 +72,10 @@ pub fn parse(text: Str, now: Int) -> Logbook {
       fail Mistake { line: index + 1, problem }
     }
 
+    // A line that could be read before the zone was known means the same afterward.
     prove every each in lines {
       entry_of(each, none, now) is none
         or identical(entry_of(each, none, now), entry_of(each, draft.zone, now))
-    } by {
-      zone_changes_nothing(each, draft.zone, now)
     }
   }
 

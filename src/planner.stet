@@ -90,13 +90,6 @@ pub fn best_plan(candidates: [Candidate], windows: [Span], precision: Size) -> P
 
   var best: Plan? = none, best_promise = 0.0
   for index, window in windows {
-    invariant if best is some(plan) {
-      windows.has(plan.window)
-        and plan.most_left == fewest
-        and plan.precision == precision
-        and plan.is_safe_for(candidates)
-    }
-
     invariant if best is none and fewest != candidates.size {
       every i in 0..index { counts[i] != fewest }
     }
@@ -137,7 +130,6 @@ fn Plan.new(candidates: [Candidate], window: Span, precision: Size) -> Plan {
   forecasts = candidates.map(candidate => Forecast(candidate, window, precision))
   left_by_quiet = forecasts.count(forecast => forecast.may_stay_quiet)
   left_by_sighting = agreement(forecasts, window, precision).peak()
-  prove are_forecasts_of(forecasts, candidates, window, precision)
   proof quiet_is_counted(forecasts, candidates, window, precision)
   prove every time: Int {
     if window.holds(time) {

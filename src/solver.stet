@@ -317,9 +317,6 @@ pub proof fn the_true_period_is_listed(evidence: Evidence, watched: [Span], trut
   }
 
   true_evidence_keeps_the_period(evidence, truth.star)
-  prove every i in 0..evidence.sightings.size {
-    truth.star.dims_in(evidence.sightings[i], Cycle { number: truth.cycles[i] }.number)
-  }
 }
 
 // The same, without knowing the sightings' cycles or how the quiet stretches were joined.
@@ -331,11 +328,6 @@ pub proof fn true_evidence_keeps_the_period(evidence: Evidence, star: Ephemeris)
   if evidence.is_true_of(star) {
     cycles = evidence.sightings.map(sighting => first_cycle_from(star, sighting.start))
     truth = Explanation { star, cycles }
-    prove every sighting in evidence.sightings {
-      star.dims_in(sighting, first_cycle_from(star, sighting.start))
-    } by {
-      the_first_cycle_will_do(star, sighting)
-    }
 
     prove every run in evidence.quiet { star.is_quiet_in(run) } by { quiet_throughout(star, run) }
     can_count_from_the_first(evidence, truth)

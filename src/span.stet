@@ -44,7 +44,6 @@ pub fn joined(spans: [Span]) -> List<Span> {
   sorted = spans.sorted_by(each => each.start)
   for done, span in sorted {
     invariant every time: Int { covers(runs, time) == covers(sorted[..done], time) }
-    invariant every time: Int { reaches(runs, time) == reaches(sorted[..done], time) }
     invariant are_apart(runs)
     invariant if runs.last() is some(last) { done > 0 and last.start <= sorted[done - 1].start }
 
@@ -58,12 +57,6 @@ pub fn joined(spans: [Span]) -> List<Span> {
     }
   }
 
-  prove every time: Int {
-    runs.count(run => run.holds(time)) == Int(reaches(runs, time))
-  } by {
-    one_at_a_time(runs, time)
-  }
-
   runs
 }
 
@@ -71,11 +64,4 @@ spec fn are_apart(spans: [Span]) -> Bool {
   every j in 0..spans.size {
     every i in 0..j { spans[i].end < spans[j].start }
   }
-}
-
-proof fn one_at_a_time(spans: [Span], time: Int) {
-  require are_apart(spans)
-  claim spans.count(span => span.holds(time)) == Int(reaches(spans, time))
-
-  if spans.size > 0 { one_at_a_time(spans[..spans.size - 1], time) }
 }

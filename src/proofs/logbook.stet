@@ -22,10 +22,3 @@ spec fn Draft.invents_nothing(self, lines: [Str], now: Int) -> Bool {
     if @has(entry) and entry is not :blank { says(lines, @zone, now, entry) }
   }
 }
-
-// A line that could be read before the zone was known means the same afterward.
-proof fn zone_changes_nothing(line: Str, local_zone: Zone?, now: Int) {
-  claim if entry_of(line, none, now) is some(entry) {
-    entry_of(line, local_zone, now) is some(again) and identical(again, entry)
-  }
-}

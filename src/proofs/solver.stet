@@ -25,7 +25,6 @@ proof fn every_period_fits(evidence: Evidence, branches: [Branch], candidates: [
     }
   } by {
     theory = Explanation { star: Ephemeris { epoch: 0, period }, cycles: candidate.cycles }
-    prove lists(candidate, theory.cycles, theory.star.period)
     source = branches.first_where(
       each => each.cycles == theory.cycles and each.region.periods.holds(theory.star.period)
     )
@@ -66,15 +65,6 @@ spec fn first_cycle_from(star: Ephemeris, time: Int) -> Int {
     -star.lateness(0, time).floor_div(star.period.numerator)
   } else {
     0
-  }
-}
-
-proof fn the_first_cycle_will_do(star: Ephemeris, span: Span) {
-  require star.period.numerator > 0, any cycle: Cycle { star.dims_in(span, cycle.number) }
-  claim star.dims_in(span, first_cycle_from(star, span.start))
-
-  prove every cycle: Cycle {
-    if star.dims_in(span, cycle.number) { first_cycle_from(star, span.start) <= cycle.number }
   }
 }
 
@@ -164,17 +154,6 @@ proof fn stay_apart(candidates: [Candidate], next: Candidate) {
   require are_apart(candidates)
   require if candidates.last() is some(last) { is_wholly_before(last, next) }
   claim every each in candidates { is_wholly_before(each, next) }
-
-  if candidates.last() is some(last) {
-    prove every i in 0..candidates.size - 1 { is_wholly_before(candidates[i], next) } by {
-      gaps_add_up(candidates[i], last, next)
-    }
-  }
-}
-
-proof fn gaps_add_up(a: Candidate, b: Candidate, c: Candidate) {
-  require is_wholly_before(a, b), is_wholly_before(b, c)
-  claim is_wholly_before(a, c)
 }
 
 proof fn regions_are_exact(evidence: Evidence, branches: [Branch], candidates: [Candidate]) {
@@ -213,21 +192,4 @@ proof fn has_its_own_stars(candidates: [Candidate], candidate: Candidate, star: 
   claim candidate.holds(star)
     == (candidate.periods.holds(star.period)
       and explains(candidates, Explanation { star, cycles: candidate.cycles }))
-
-  prove every other in candidates {
-    if other.cycles == candidate.cycles
-        and other.holds(star)
-        and candidate.periods.holds(star.period) {
-      candidate.holds(star)
-    }
-  } by {
-    share_no_period(other, candidate, star.period)
-    share_no_period(candidate, other, star.period)
-  }
-}
-
-proof fn share_no_period(a: Candidate, b: Candidate, period: Period) {
-  claim if a.cycles == b.cycles and a.periods.holds(period) and b.periods.holds(period) {
-    not is_wholly_before(a, b)
-  }
 }

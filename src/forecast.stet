@@ -4,7 +4,7 @@ part proofs/forecast
 import ./ephemeris { Cycle, Ephemeris }
 import ./region { Clue, Region, has_a_star }
 import ./solver { Candidate, Evidence, solve }
-import ./span { Span, joined, reaches }
+import ./span { Span, joined }
 
 // A dimming's span is cut off this far from the window, which is about two million years.
 const horizon: Size = 1 << 56

@@ -5,6 +5,9 @@
   stretch in which she saw nothing only rules out a period that puts that instant inside it.
 - **What makes a window the best?** It's taken to be the one that leaves the fewest candidates on
   its unluckiest outcome, and not on average.
+- **Should a time be allowed an offset that isn't her zone's?** It is, so `seen … 01:00-02:00` is
+  read as 01:00, two hours behind UTC, though she may have meant a range. An offset that no clock
+  has is refused, which catches `21:30-22:00`.
 
 ## Rules that must always hold
 1. Every period in a candidate puts each of my sightings within its uncertainty, at the whole cycle
@@ -22,19 +25,25 @@
   a period out. Quiet stretches that touch or overlap count as one.
 - A candidate is one numbering of the sightings with one unbroken interval of periods. So two may
   have the same cycle numbers, or overlapping periods.
-- Cycles are listed in order of time, and the earliest sighting is cycle 0. Two sightings may be of
-  the same cycle.
+- Cycles are listed in order of time, and the earliest sighting is cycle 0. Of two at the same time,
+  the more precise is first. Two sightings may be of the same cycle.
 - A sighting doesn't say that the rest of its night was quiet.
 - A window is judged by one outcome: no dimming in all of it, or one timing with the median
   uncertainty of her sightings. Seeing several dimmings can only leave fewer candidates.
 - Of windows that tie, the one whose sighting is likely to rule out most is picked, and then the
   soonest. If they're sure to leave just one candidate, it's the soonest.
+- Forecasts are rounded outward to the millisecond before a window's candidates are counted.
+- If no window is sure to rule out a candidate, one is only picked if a sighting in it is likely to.
+  What seeing nothing might rule out isn't weighed there.
 - With one candidate, the soonest window in which it may dim is picked.
 - A window that has begun is cut to start now. One that's over is ignored.
 - The advice shows the first 12 predicted dimmings, rounded outward to the minute, and counts the
   rest. The list of candidates is never cut short.
 - A sighting or quiet stretch in the future is refused. So is a local time that the clocks skipped
-  or repeated, unless it has an offset, and a time or length that's finer than a millisecond.
+  or repeated, unless it has an offset, and a time or length that's finer than a millisecond. A
+  length is read to the nanosecond.
+- An offset outside -12:00 to +14:00 is refused. So is a line with a lone CR or a Unicode line break
+  inside it, even in a comment.
 - If the clocks skip or repeat an end of her nightly hours, that night gets the shorter reading.
 - If an uncertainty is at least half the shortest period that's still possible, the candidates can
   multiply without limit. The program warns of that on standard error, and carries on.

@@ -55,22 +55,56 @@ Two sightings two years apart, with periods from an hour up, give 15,000 candida
 second. From 10 minutes up, they give 93,000 and take about 20 seconds.
 
 ## What's proved
-These hold for the solver's answer whenever it returns one, for every period and starting time that
-is a fraction:
+These hold whenever the program gets as far as an answer, for every period and starting time that is
+a fraction. They stop short of the text that's printed. Overflow is checked at run time, and nothing
+limits time or memory.
+
+**The log**
+- If a log is accepted, each of its lines was read, and what the line says is in the evidence or
+  your schedule, wherever it stands. Every sighting, quiet moment and listed window comes from a
+  line.
+- If what each line says is true of the star, its period is listed, whatever the star did while you
+  weren't watching.
+
+Cutting the text into lines and working out what one line says are only tested. So are accepting a
+good log, and naming the right line of a bad one.
+
+**The candidates**
 - Every period of every candidate is in your range, puts each sighting within its uncertainty at the
   listed cycle number, and has no dimming inside a quiet stretch. One starting time does all of that
   at once.
 - Every period that fits in that way is in a candidate with those cycle numbers.
-- If your sightings are true and the star didn't dim in any quiet stretch, its period is listed as
-  long as it's in your range, whatever the star did while you weren't watching.
+- The candidates are in order of their shortest periods.
 
-It's also proved that no window starts in the past, and that a chosen window is one of those on
-offer, with the lowest count of candidates left. Working out that count is only tested.
+**The predictions,** if the star fits your log at a candidate's cycle numbers and periods
+- "No dimming" for that candidate means that it won't dim in the window, even at either end.
+- "dims" means that it will.
+- With "dims" or "may dim", each dimming in the window is within the predicted times. Only the first
+  12 predictions are printed.
+
+That the predictions are no vaguer than they need be is only tested.
+
+**The window**
+- The windows on offer are what's still to come of those that you listed, and of the next nights.
+  None of them is left out.
+- A night starts and ends when your clock shows your nightly hours. That leaves out a time that the
+  clocks skip, and the years 0 and 9999. Finding today's date, and that a night is only dropped if
+  the clocks leave none of it, are only tested.
+- The chosen window is one of those on offer. Seeing nothing in it, or timing a dimming at any
+  millisecond of it to the stated uncertainty, leaves no more candidates than its count.
+- No other window has a lower count, and one is chosen if any count is below the number of
+  candidates.
+- Of the windows that have a count of one and a predicted dimming, the soonest is chosen.
+
+A count comes from the predicted times, so that it's no higher than it need be is only tested. Those
+times are rounded outward, so it may include a candidate that misses by less than a millisecond.
 
 ## What's only tested
-- The count of candidates that a window leaves, against solving again after each possible outcome.
-- The predicted times, against a simulated star.
-- Breaking ties between windows, and deciding that none is worth watching.
-- Reading the log, time zones, turning nightly hours into windows, and printing the answers.
-
-Overflow is checked at run time.
+- Reading lines and time zones, on generated logs in any order and style, and on damaged ones.
+- That predicted times are as narrow as they can be, against narrowing the candidate at each end.
+- That a count isn't too high, against solving again after each possible outcome, with one to five
+  sightings and up to four quiet stretches.
+- Nights, against reading the clock every quarter of an hour around its changes in four zones.
+- The usual uncertainty, other ties between windows, and the choice when none is sure to help, on
+  examples.
+- Printing, on examples and by reading the output back for a simulated star.

@@ -43,6 +43,11 @@ test "the furthest offsets in use are read" {
     == [around("2026-01-04T12:00", 0), around("2026-01-05T10:00", 0)]
 }
 
+test "a range that ends after midnight isn't read as a time and its offset" {
+  range = each("01:00-02:00", "23:30-00:15", "23:30-00:00")
+  expect read(header + "seen 2026-01-04 {range} +- 30m") fails Mistake { line: 3, .. }
+}
+
 test "quiet stretches that touch are one, and a break between them is kept" {
   lines = """
     seen 2026-01-04 21:30 +- 10m

@@ -48,6 +48,23 @@ test "a range that ends after midnight isn't read as a time and its offset" {
   expect read(header + "seen 2026-01-04 {range} +- 30m") fails Mistake { line: 3, .. }
 }
 
+type Quarter = Int where 0 <= it < 96
+
+fn clock_text(at: Quarter) -> Text { "{(at / 4).zero_pad(2)}:{(at % 4 * 15).zero_pad(2)}" }
+
+test "no range moves a time from where her clock showed it" (from: Quarter, summer: Bool) {
+  name = each("UTC", "Europe/Berlin", "America/New_York", "America/St_Johns")
+  local_zone = tzdata.load(name) else panic("that's a zone")
+  start = "2026-{if summer { "07" } else { "01" }}-04 {clock_text(from)}"
+  for to in 0..96 {
+    end = clock_text(to)
+    for tail in ["-{end}", " -{end}", " - {end}", "-{end[..2]}", "-{end.replace(":", "")}"] {
+      at = parse_time(start + tail, local_zone) catch _ { continue }
+      expect local_zone.format("%F %R", Moment.from_ms(at)) == start
+    }
+  }
+}
+
 test "quiet stretches that touch are one, and a break between them is kept" {
   lines = """
     seen 2026-01-04 21:30 +- 10m

@@ -5,9 +5,9 @@
   stretch in which she saw nothing only rules out a period that puts that instant inside it.
 - **What makes a window the best?** It's taken to be the one that leaves the fewest candidates on
   its unluckiest outcome, and not on average.
-- **Should a time be allowed an offset that isn't her zone's?** It is, so `seen … 01:00-02:00` is
-  read as 01:00, two hours behind UTC, though she may have meant a range. An offset that no clock
-  has is refused, which catches `21:30-22:00`.
+- **Should her own zone's offset need a `T` too, if it's behind UTC?** It doesn't, so in a New York
+  winter `seen … 04:30-05:00` is read as 04:30 on her clock, though she may have meant a range.
+  Asking for the `T` would catch that, but would refuse `21:30-05:00` there as well.
 
 ## Rules that must always hold
 1. Every period in a candidate puts each of my sightings within its uncertainty, at the whole cycle

@@ -28,6 +28,7 @@ pub table Problem | message: Str {
   no_uncertainty  | "expected a time and its uncertainty, such as `2026-03-04 21:30 +- 10m`"
   bad_time        | "expected a date and a time, such as 2026-03-04 21:30"
   bad_offset      | "expected one time, and any offset after it has to be from -12:00 to +14:00"
+  like_a_range    | "expected one time, not a range. If that's an offset, join date and time with T"
   bad_hours       | "expected two times of day, such as `21:00 to 02:30`"
   repeated_time   | "the clocks showed that time twice, so add its offset, such as +01:00"
   skipped_time    | "the clocks skipped that time"
@@ -235,11 +236,25 @@ fn parse_time(text: Str, local_zone: Zone) -> Int {
     fail Problem.bad_offset
   }
 
-  match parsed.moment_in(local_zone) {
-    :unique(moment) => moment.ms()
+  at = match parsed.moment_in(local_zone) {
+    :unique(moment) => moment
     :ambiguous(_, _) => fail Problem.repeated_time
     :skipped(_, _) => fail Problem.skipped_time
   }
+
+  // 01:00-02:00 may be a range too, unless her own clock is two hours behind UTC.
+  own_offset = local_zone.offset_at(at).seconds
+  if looks_like_a_range(text) and not (own_offset < 0 and parsed.offset == own_offset) {
+    fail Problem.like_a_range
+  }
+
+  at.ms()
+}
+
+// A time that's joined to its date by a T, or has a tag such as [America/Noronha], is a timestamp.
+fn looks_like_a_range(text: Str) -> Bool {
+  (date, some(clock)) = text.cut(' ') else return false
+  not date.has('T') and clock.has('-') and not clock.has('[')
 }
 
 fn parse_length(text: Str) -> Size {

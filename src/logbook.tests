@@ -38,14 +38,29 @@ test "of two sightings at one time, the more precise is first" {
 }
 
 test "the furthest offsets in use are read" {
-  lines = "seen 2026-01-04 00:00-12:00 +- 0s\nseen 2026-01-06 00:00+14:00 +- 0s"
+  lines = "seen 2026-01-04T00:00-12:00 +- 0s\nseen 2026-01-06 00:00+14:00 +- 0s"
   expect read(header + lines).evidence.sightings
     == [around("2026-01-04T12:00", 0), around("2026-01-05T10:00", 0)]
 }
 
 test "a range that ends after midnight isn't read as a time and its offset" {
   range = each("01:00-02:00", "23:30-00:15", "23:30-00:00")
-  expect read(header + "seen 2026-01-04 {range} +- 30m") fails Mistake { line: 3, .. }
+  expect read(header + "seen 2026-01-04 {range} +- 30m") fails Mistake {
+    line: 3,
+    problem: :like_a_range,
+  }
+}
+
+test "an offset behind UTC is read if it's her own, or is part of a timestamp" {
+  (name, text) = each(
+    ("America/New_York", "2026-11-01 01:30-05:00"),
+    ("America/Halifax", "2026-11-01 02:30 -0400"),
+    ("Europe/Berlin", "2026-11-01T01:30-05:00"),
+    ("Europe/Berlin", "2026-11-01T01:30 -05:00"),
+    ("Europe/Berlin", "2026-11-01 01:30-05:00[America/New_York]"),
+  )
+  expect read("zone {name}\nperiod 1d to 2d\nseen {text} +- 0s").evidence.sightings
+    == [around("2026-11-01T06:30", 0)]
 }
 
 type Quarter = Int where 0 <= it < 96

@@ -152,7 +152,7 @@ test "she can log what happened just now" {
 }
 
 test "a comment can't hide a line behind an unusual line break" {
-  mark = each("\r", "\u{85}", "\u{2028}", "\u{2029}")
+  mark = each("\u{b}", "\u{c}", "\r", "\u{85}", "\u{2028}", "\u{2029}")
   lines = "seen 2026-01-04 21:30 +- 10m # hazy{mark}seen 2026-01-09 21:30 +- 10m"
   expect read(header + lines) fails Mistake { line: 3, problem: :stray_break }
 }

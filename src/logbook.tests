@@ -1,3 +1,5 @@
+import extra/ucd/breaks
+
 const minute = 60_000
 const day = 86_400_000
 const header = "zone Europe/Berlin\nperiod 12h to 2.5d\n"
@@ -155,6 +157,16 @@ test "a comment can't hide a line behind an unusual line break" {
   mark = each("\u{b}", "\u{c}", "\r", "\u{85}", "\u{2028}", "\u{2029}")
   lines = "seen 2026-01-04 21:30 +- 10m # hazy{mark}seen 2026-01-09 21:30 +- 10m"
   expect read(header + lines) fails Mistake { line: 3, problem: :stray_break }
+}
+
+test "a comment is refused just when Unicode says that the line ends inside it" {
+  for code in 0..=0xffff {
+    mark = Char.of(u32(code)) else continue
+    if mark == '\n' { continue }
+    line = "# hazy{mark}seen"
+    ends = breaks.line_segments(line).filter(segment => segment.break_kind is :mandatory)
+    expect (code, entry_of(line, none, 0) is none) == (code, ends.size > 1)
+  }
 }
 
 test "the zone, the range and a sighting are all needed" {

@@ -180,7 +180,7 @@ fn parse_entry(keyword: Str, rest: Str, local_zone: Zone, now: Int) -> Entry {
 
 // Some editors show these as the end of a line. After a `#`, one would hide the line that follows.
 fn has_stray_break(line: Str) -> Bool {
-  ["\r", "\u{85}", "\u{2028}", "\u{2029}"].any(mark => line.trim().contains(mark))
+  ["\u{b}", "\u{c}", "\r", "\u{85}", "\u{2028}", "\u{2029}"].any(mark => line.trim().contains(mark))
 }
 
 fn parse_periods(text: Str) -> Periods {

@@ -60,6 +60,16 @@ test "a window can settle it" with scenarios {
   })
 }
 
+test "a window is printed with its seconds" with scenarios {
+  with_tool(() => {
+    // #2 dims at 22:00:30, so "No dimming" would be false of a window that began at 22:00.
+    log = two_sightings.replace("22:00 +- 30m", "22:00:30 +- 1s")
+    lines = advice_for(log + "window 2020-01-16 22:00:50 to 2020-01-18 22:00").lines()
+    expect lines[0] == "Best of 1 upcoming window: 2020-01-16 22:00:50 to 2020-01-18 22:00 UTC"
+    expect lines[4] == "No dimming for #2, #3."
+  })
+}
+
 test "says when a window isn't sure to help" with scenarios {
   with_tool(() => {
     expect advice_for(two_sightings + "nightly 20:00 to 22:00", "--nights 5") == """

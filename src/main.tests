@@ -203,7 +203,8 @@ fn printed_stretch(words: [Str]) -> (Int, Int) {
 }
 
 fn second_of(date: Str, clock: Str) -> Int {
-  (time.parse("{date}T{clock}:00Z") else panic("a printed time is valid")).seconds()
+  seconds = if clock.size == 5 { ":00" } else { "" }
+  (time.parse("{date}T{clock}{seconds}Z") else panic("a printed time is valid")).seconds()
 }
 
 // Compares a printed fraction of a day with some seconds. The sign of the result says which is
@@ -249,7 +250,7 @@ test "what's printed of a simulated star comes true" (
 
     (start, end) = printed_stretch(parts[2].lines()[0].words().list()[5..])
     expect end > today and end % 86_400 == (dusk + 6) % 24 * 3600
-    expect start == max(end - 6 * 3600, today - today % 60)
+    expect start == max(end - 6 * 3600, today)
 
     var dimmings = List<Int>()
     for each in (max(start, today) - epoch).ceil_div(period)..=(end - epoch) / period {

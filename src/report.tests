@@ -31,6 +31,21 @@ test "a stretch names both offsets if the clocks change in it" {
     == "2026-10-25 02:30 CEST to 02:30 CET"
 }
 
+test "the window that's printed is the one that was judged" (from: u16, length: u16) {
+  start = Int(from) * each(1, 1000, minute)
+  end = (start + length).round_up(each(1, 1000, minute))
+  plan = Plan { window: Span { start, end }, precision: 0, most_left: 0, forecasts: [] }
+  text = advice(plan, 0, 1, Zone.new_utc())
+  words = text.lines()[0].words().list()[5..]
+  end_date = if words.size == 6 { words[3] } else { words[0] }
+  expect read_back(words[0], words[1]) == start
+  expect read_back(end_date, words[words.size - 2]) == end
+}
+
+fn read_back(date: Str, clock: Str) -> Int? {
+  zone.parse_iso8601("{date} {clock}Z")?.moment()?.ms()
+}
+
 test "a precision that isn't whole minutes is shown in full" {
   expect length_text(90 * minute) == "90m"
   expect length_text(30_000) == "30s"

@@ -36,7 +36,8 @@
 - If no window is sure to rule out a candidate, one is only picked if a sighting in it is likely to.
   What seeing nothing might rule out isn't weighed there.
 - With one candidate, the soonest window in which it may dim is picked.
-- A window that has begun is cut to start now. One that's over is ignored.
+- A window that has begun is cut to start now. One that's over is ignored. The clock is read to the
+  second, and the chosen window is printed exactly, with seconds if it has any.
 - The advice shows the first 12 predicted dimmings, rounded outward to the minute, and counts the
   rest. The list of candidates is never cut short.
 - A sighting or quiet stretch in the future is refused. So is a local time that the clocks skipped

@@ -70,7 +70,9 @@ fn main() -> u8 {
 
   options = cli.read<Options>("eclipses") catch e { return cli.report(e) }
   text = read_log(options.log) catch e { return io.report(exit_bad_input, "eclipses: {e}") }
-  now = (options.now?.moment() else Clock.now()).ms()
+
+  // A window that has begun is printed as starting now, where milliseconds would only be clutter.
+  now = (options.now?.moment() else Moment.from_seconds(Clock.now().seconds())).ms()
   log = logbook.parse(text, now) catch mistake { return refuse(mistake) }
 
   if log.evidence.has_vague_sighting() { io.print_error(vague_warning) }

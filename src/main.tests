@@ -286,6 +286,8 @@ test "without --now, it plans from the clock" with scenarios {
     log = "zone UTC\nperiod 1d to 1d\nseen 2020-01-01 22:00 +- 30m"
     expect run_command("-", input: log).stdout
       .ends_with("#1  dims  2027-03-01 21:30 to 22:30 UTC\n")
+    expect run_command("-", input: "{log}\nnightly 08:00 to 23:00").stdout
+      .contains("windows: 2027-03-01 09:00 to 23:00 UTC\n")
   })
 }
 

@@ -1,4 +1,5 @@
 // Puts the answers into words.
+import time { TimeOfDay }
 import unicode
 import zone { Zone }
 import ./fraction { Fraction }
@@ -144,9 +145,13 @@ fn to_whole_minutes(times: Span) -> Span {
 fn stretch_text(stretch: Span, local_zone: Zone) -> Text {
   start = Moment.from_ms(stretch.start)
   end = Moment.from_ms(stretch.end)
-  is_same_day = local_zone.to_local(start).date == local_zone.to_local(end).date
-  is_same_offset = local_zone.offset_at(start) == local_zone.offset_at(end)
-  from = local_zone.format(if is_same_offset { "%F %R" } else { "%F %R %Z" }, start)
-  to = local_zone.format(if is_same_day { "%R %Z" } else { "%F %R %Z" }, end)
-  "{from} to {to}"
+  (from, to) = (local_zone.to_local(start), local_zone.to_local(end))
+  (from_offset, to_offset) = (local_zone.offset_at(start), local_zone.offset_at(end))
+  from_zone = if from_offset == to_offset { "" } else { " {from_offset.name}" }
+  to_date = if from.date == to.date { "" } else { "{to.date} " }
+  "{from.date} {clock_text(from.time)}{from_zone} to "
+    + "{to_date}{clock_text(to.time)} {to_offset.name}"
 }
+
+// Leaves out the seconds only if there are none.
+fn clock_text(clock: TimeOfDay) -> Text { "{clock}".trim_suffix(":00") }

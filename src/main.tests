@@ -83,6 +83,17 @@ test "says when a window isn't sure to help" with scenarios {
   })
 }
 
+test "a window is worth watching if seeing nothing would rule out a candidate" with scenarios {
+  with_tool(() => {
+    // #1 has to dim in the first window, and #2 may dim up to 50 minutes before it. The other
+    // window holds just one minute of the 90 in which #1 may dim.
+    log = two_sightings.replace("3d to", "5d to")
+      + "window 2020-01-21 21:20 to 2020-01-21 23:40\n"
+      + each("", "window 2020-01-16 20:00 to 2020-01-16 21:31")
+    expect advice_for(log).lines()[0].ends_with(": 2020-01-21 21:20 to 23:40 UTC")
+  })
+}
+
 test "says when no window is worth watching" with scenarios {
   with_tool(() => {
     expect advice_for(two_sightings, "--nights 2")

@@ -59,6 +59,12 @@ test "candidates may be told apart early, late or midway through a span" {
   expect promise_of([[span(0, 20)], [span(0, 20)]]) == 0.0
 }
 
+test "a window is picked if the candidates differ anywhere in it" {
+  // Both have to dim, and only a sighting at 1006 would rule out the second.
+  candidates = solve(evidence(1000, 1000, [span(1, 19)])) + solve(evidence(16, 16, [span(0, 12)]))
+  expect choice(candidates, [span(1000, 1020)]) == (span(1000, 1020), 2)
+}
+
 test "no window is picked if the candidates agree in all of them" {
   expect choice(aliases(190), [span(650, 750), span(1150, 1250)], precision: 5) is none
   expect choice(aliases(190), []) is none

@@ -30,6 +30,17 @@ spec fn Plan.settles_it(self) -> Bool {
   @most_left == 1 and any forecast in @forecasts { forecast.has_dimming_in(@window) }
 }
 
+// Whatever one candidate may do in the window, all the others allow for.
+spec fn Plan.tells_nothing(self) -> Bool {
+  every one in @forecasts {
+    every other in @forecasts {
+      one.may_stay_quiet == other.may_stay_quiet and every time: Int {
+        if @window.holds(time) and one.agrees_with(time, 0) { other.agrees_with(time, @precision) }
+      }
+    }
+  }
+}
+
 spec fn are_forecasts_of(
   forecasts: [Forecast],
   candidates: [Candidate],
@@ -75,6 +86,11 @@ pub fn best_plan(candidates: [Candidate], windows: [Span], precision: Size) -> P
     every window in windows {
       Plan(candidates, window, precision).most_left == candidates.size
     }
+  }
+
+  // She's never told to stay in when something that she could see would rule out a candidate.
+  claim if result is none {
+    every window in windows { Plan(candidates, window, precision).tells_nothing() }
   }
 
   // If any windows would settle it, the soonest of them is chosen.

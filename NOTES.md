@@ -33,8 +33,8 @@
 - Of windows that tie, the one whose sighting is likely to rule out most is picked, and then the
   soonest. If they're sure to leave just one candidate, it's the soonest.
 - Forecasts are rounded outward to the millisecond before a window's candidates are counted.
-- If no window is sure to rule out a candidate, one is only picked if a sighting in it is likely to.
-  What seeing nothing might rule out isn't weighed there.
+- If no window is sure to rule out a candidate, one is picked if any might, however slim the chance.
+  It's the one that's estimated to rule out most, by a sighting or by seeing nothing.
 - With one candidate, the soonest window in which it may dim is picked.
 - A window that has begun is cut to start now. One that's over is ignored. The clock is read to the
   second, and the chosen window is printed exactly, with seconds if it has any.

@@ -96,6 +96,8 @@ That the predictions are no vaguer than they need be is only tested.
   millisecond of it to the stated uncertainty, leaves no more candidates than its count.
 - No other window has a lower count, and one is chosen if any count is below the number of
   candidates.
+- If none is chosen, then in each window the candidates agree on whether you may see nothing, and a
+  timing that's predicted for one is within the stated uncertainty of a prediction for each other.
 - Of the windows that have a count of one and a predicted dimming, the soonest is chosen.
 
 A count comes from the predicted times, so that it's no higher than it need be is only tested. Those

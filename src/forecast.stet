@@ -4,7 +4,7 @@ part proofs/forecast
 import ./ephemeris { Cycle, Ephemeris }
 import ./region { Clue, Region, has_a_star }
 import ./solver { Candidate, Evidence, solve }
-import ./span { Span, joined }
+import ./span { Span, joined, reaches }
 
 // A dimming's span is cut off this far from the window, which is about two million years.
 const horizon: Size = 1 << 56
@@ -142,6 +142,18 @@ pub fn Forecast.agreeing_times(self, window: Span, precision: Size) -> List<Span
   }
 
   joined(@dimmings.filter_map(times => times.widened(precision).overlap(window)))
+}
+
+// Says whether a sighting anywhere in the spans would leave the candidate standing.
+pub fn Forecast.agrees_throughout(self, spans: [Span], precision: Size) -> Bool {
+  claim if result {
+    every time: Int {
+      if reaches(spans, time) { @agrees_with(time, precision) }
+    }
+  }
+
+  runs = joined(@dimmings.map(times => times.widened(precision)))
+  spans.all(span => runs.any(run => run.start <= span.start and span.end <= run.end))
 }
 
 // She's never misled into discarding the true period. If the star fits her evidence as one of the

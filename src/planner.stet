@@ -7,7 +7,7 @@ import ./forecast {
   Forecast, agrees_if_it_may_be_seen, may_be_quiet, may_be_seen, some_outcome_agrees,
 }
 import ./solver { Candidate }
-import ./span { Span }
+import ./span { Span, joined }
 
 // `most_left` is how many candidates the unluckiest outcome leaves, if her timing is uncertain by
 // `precision`. There's a forecast for each candidate.
@@ -110,6 +110,10 @@ pub fn best_plan(candidates: [Candidate], windows: [Span], precision: Size) -> P
       every i in 0..index { counts[i] != fewest }
     }
 
+    invariant if best is none and fewest == candidates.size {
+      every i in 0..index { Plan(candidates, windows[i], precision).tells_nothing() }
+    }
+
     invariant if fewest == 1 and best is some(plan) {
       best_promise == if plan.settles_it() { 1.0 } else { 0.0 }
     }
@@ -123,7 +127,7 @@ pub fn best_plan(candidates: [Candidate], windows: [Span], precision: Size) -> P
     if counts[index] != fewest { continue }
     plan = Plan(candidates, window, precision)
     promise = plan.promise()
-    if promise == 0.0 and fewest == candidates.size { continue }
+    if promise == 0.0 and fewest == candidates.size and not plan.forecasts_differ() { continue }
     if best is not some(other) or (-promise, window.start) < (-best_promise, other.window.start) {
       best = plan
       best_promise = promise
@@ -165,8 +169,19 @@ fn Plan.new(candidates: [Candidate], window: Span, precision: Size) -> Plan {
   Plan { window, precision, most_left: max(left_by_quiet, left_by_sighting), forecasts }
 }
 
+fn Plan.forecasts_differ(self) -> Bool {
+  claim result or @tells_nothing()
+
+  if @forecasts.any(forecast => forecast.may_stay_quiet != @forecasts[0].may_stay_quiet) {
+    return true
+  }
+
+  possible = joined(@forecasts.flat_map(forecast => forecast.dimmings_in(@window)))
+  not @forecasts.all(forecast => forecast.agrees_throughout(possible, @precision))
+}
+
 // Breaks ties. It estimates how many candidates a sighting would rule out, weighted by the chance
-// of one.
+// of one. If the window isn't sure to help, seeing nothing is weighed too.
 fn Plan.promise(self) -> F64 {
   claim if @most_left == 1 {
     result == if @settles_it() { 1.0 } else { 0.0 }
@@ -179,13 +194,21 @@ fn Plan.promise(self) -> F64 {
   }
 
   agreeing = agreement(@forecasts, @window, @precision)
+  ruled_out_by_quiet = @forecasts.count(forecast => not forecast.may_stay_quiet)
   var total = 0.0
   for forecast in @forecasts {
+    var quiet_chance = 1.0
     for times in forecast.dimmings {
       inside = times.overlap(@window) else continue
       chance = F64(inside.length() + 1) / F64(times.length() + 1)
       samples = [inside.start, inside.start + inside.length() / 2, inside.end]
       total += chance * F64(samples.sum(time => @forecasts.size - agreeing.count_at(time)))
+      quiet_chance *= 1.0 - chance
+    }
+
+    if forecast.may_stay_quiet and @most_left == @forecasts.size {
+      // It counts three times, as a sighting has three samples.
+      total += quiet_chance * F64(3 * ruled_out_by_quiet)
     }
   }
 

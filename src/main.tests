@@ -104,6 +104,14 @@ test "says when no window is worth watching" with scenarios {
   })
 }
 
+test "doesn't suggest --nights if she only listed windows" with scenarios {
+  with_tool(() => {
+    expect advice_for(two_sightings + "window 2020-01-13 00:00 to 2020-01-13 01:00")
+      == "Of 1 upcoming window, none is likely to tell the candidates apart. "
+        + "Add a `window` or `nightly` line.\n"
+  })
+}
+
 test "a lone candidate gets its next dimming" with scenarios {
   with_tool(() => {
     log = two_sightings.replace("3d to", "8d to")

@@ -112,6 +112,26 @@ test "doesn't suggest --nights if she only listed windows" with scenarios {
   })
 }
 
+test "what's suggested in place of a window gets her one, whatever her schedule" with scenarios {
+  with_tool(() => {
+    nightly = "nightly 20:00 to 04:00\n"
+    log = two_sightings.replace("3d to", each("3d to", "8d to"))
+      + each("", nightly)
+      + each(
+        "",
+        "window 2020-01-02 00:00 to 2020-01-02 01:00\n",
+        "window 2020-01-13 00:00 to 2020-01-13 01:00\n",
+      )
+    hint = advice_for(log, "--nights {each(0, 2)}")
+    if hint.contains("raise --nights") {
+      expect advice_for(log, "--nights 30").starts_with("Best of")
+    } else {
+      expect hint.contains("`nightly` line")
+      expect advice_for(log + nightly).starts_with("Best of")
+    }
+  })
+}
+
 test "a lone candidate gets its next dimming" with scenarios {
   with_tool(() => {
     log = two_sightings.replace("3d to", "8d to")

@@ -48,7 +48,7 @@ fn refuse(mistake: Mistake) -> u8 {
 fn advise(log: Logbook, candidates: [Candidate], now: Int, nights: Size) -> Text {
   windows = log.schedule.upcoming(log.zone, now, nights)
   plan = planner.best_plan(candidates, windows, planner.usual_precision(log.evidence.sightings))
-  report.advice(plan, candidates.size, windows.size, log.zone)
+  report.advice(plan, candidates.size, windows.size, log.schedule.has_nights(), log.zone)
 }
 
 fn main() -> u8 {
@@ -61,7 +61,7 @@ fn main() -> u8 {
     last solver.solve returned found and listed == found
   }
 
-  claim before report.advice(plan, _, _, _) {
+  claim before report.advice(plan, _, _, _, _) {
     if plan is some(chosen) {
       (last solver.solve returned found and chosen.is_safe_for(found))
         and (last Schedule.upcoming returned windows and windows.has(chosen.window))

@@ -56,11 +56,21 @@ fn decimal_days(period: Fraction, rounding: Round) -> Text {
 }
 
 // `plan` is the best of `window_count` windows, or none if none was worth watching.
-pub fn advice(plan: Plan?, candidate_count: Int, window_count: Int, local_zone: Zone) -> Text {
+pub fn advice(
+  plan: Plan?,
+  candidate_count: Int,
+  window_count: Int,
+  has_nights: Bool,
+  local_zone: Zone,
+) -> Text {
   windows = window_count.with_noun("upcoming window", "upcoming windows")
-  if window_count == 0 {
-    return "There's no upcoming window. Add a `window` or `nightly` line.\n"
+  hint = if has_nights {
+    "Add a `window` line, or raise --nights."
+  } else {
+    "Add a `window` or `nightly` line."
   }
+
+  if window_count == 0 { return "There's no upcoming window. {hint}\n" }
 
   chosen = plan else {
     finding = if candidate_count == 1 {
@@ -69,7 +79,7 @@ pub fn advice(plan: Plan?, candidate_count: Int, window_count: Int, local_zone: 
       "is likely to tell the candidates apart"
     }
 
-    return "Of {windows}, none {finding}. Add a `window` line, or raise --nights.\n"
+    return "Of {windows}, none {finding}. {hint}\n"
   }
 
   window = chosen.window

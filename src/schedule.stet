@@ -22,6 +22,8 @@ spec fn is_rest_of(window: Span, whole: Span, now: Int) -> Bool {
   window.start == max(whole.start, now) and window.end == whole.end
 }
 
+pub fn Schedule.has_nights(self) -> Bool { @nightly is not none or @windows.is_empty() }
+
 // Returns what's left after `now` of her listed windows, and of that many nights.
 pub fn Schedule.upcoming(self, local_zone: Zone, now: Int, nights: Size) -> List<Span> {
   claim every window in result { window.start >= now and window.end > now }
@@ -47,10 +49,9 @@ pub fn Schedule.upcoming(self, local_zone: Zone, now: Int, nights: Size) -> List
     }
   }
 
-  hours: Hours? = if @nightly is none and @windows.is_empty() { default_hours } else { @nightly }
   var windows = @windows
-  if hours is some(nightly) {
-    windows.append(next_nights(nightly, local_zone, now, nights))
+  if @has_nights() {
+    windows.append(next_nights(@nightly else default_hours, local_zone, now, nights))
   }
 
   windows.filter_map(window => remainder(window, now))

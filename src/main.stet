@@ -61,6 +61,19 @@ fn main() -> u8 {
     last solver.solve returned found and listed == found
   }
 
+  claim before Schedule.upcoming(schedule, local_zone, _, _) {
+    last logbook.parse returned log and schedule == log.schedule and identical(local_zone, log.zone)
+  }
+
+  claim before planner.best_plan(compared, offered, _) {
+    (last solver.solve returned found and compared == found)
+      and (last Schedule.upcoming returned windows and offered == windows)
+  }
+
+  claim before report.advice(plan, _, _, _, _) {
+    last planner.best_plan returned best and plan == best
+  }
+
   claim before report.advice(plan, _, _, _, _) {
     if plan is some(chosen) {
       (last solver.solve returned found and chosen.is_safe_for(found))

@@ -8,6 +8,13 @@
 - **Should her own zone's offset need a `T` too, if it's behind UTC?** It doesn't, so in a New York
   winter `seen … 04:30-05:00` is read as 04:30 on her clock, though she may have meant a range.
   Asking for the `T` would catch that, but would refuse `21:30-05:00` there as well.
+- **Should the search give up at some size?** It doesn't, since no period may be dropped and the spec
+  gives no limit. So very vague sightings can use up all memory, after a warning, and a range that
+  starts at a minute or a mistyped year can take very long, with none. It could refuse such a log.
+- **Should a window's count allow for candidates that split?** It counts those of today's list that
+  are left. Counting their pieces would favor sooner windows when a candidate's interval is wide.
+- **Should a range of periods be allowed to be finer than a millisecond?** It's refused, so the
+  printed `2.8672658` can't be pasted back as `2.8672658d`. It could be read as an exact fraction.
 
 ## Rules that must always hold
 1. Every period in a candidate puts each of my sightings within its uncertainty, at the whole cycle

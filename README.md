@@ -26,7 +26,8 @@ No dimming for #1, #3, #5.
 ```
 
 The fractions are in days too, and include both ends. The decimals are rounded outward. After you've
-watched, add what happened to the log and run it again.
+watched, add what happened to the log and run it again. A candidate that's left may split into
+several, so the new list can be longer.
 
 Without `--now`, it plans from the present. `--nights N` looks N nights ahead in place of 30, and
 `-` reads the log from standard input. It exits with 1 if no period fits, and with 2 for a mistake
@@ -54,7 +55,9 @@ star's timings by up to 8.3 minutes, so correct for that or allow for it in your
 program knows nothing of daylight, the weather or when the star is up.
 
 Two sightings two years apart, with periods from an hour up, give 15,000 candidates in under a
-second. From 10 minutes up, they give 93,000 and take about 20 seconds.
+second. From 10 minutes up, they give 93,000 and take about 20 seconds. Uncertainties as long as the
+shortest period cost far more: 12 sightings to `+- 1h`, with periods from an hour up, use over 15 GB
+within a minute. The program warns of that, but doesn't stop.
 
 ## What's proved
 These hold whenever the program gets as far as an answer, for every period and starting time that is
@@ -90,10 +93,11 @@ That the predictions are no vaguer than they need be is only tested.
 - The windows on offer are what's still to come of those that you listed, and of the next nights.
   None of them is left out.
 - A night starts and ends when your clock shows your nightly hours. That leaves out a time that the
-  clocks skip, and the years 0 and 9999. Finding today's date, and that a night is only dropped if
-  the clocks leave none of it, are only tested.
+  clocks skip, and the years 0 and 9999. Finding today's date, following `--now` and `--nights`, and
+  that a night is only dropped if the clocks leave none of it, are only tested.
 - The chosen window is one of those on offer. Seeing nothing in it, or timing a dimming at any
-  millisecond of it to the stated uncertainty, leaves no more candidates than its count.
+  millisecond of it to the stated uncertainty, leaves no more of the listed candidates than its
+  count.
 - No other window has a lower count, and one is chosen if any count is below the number of
   candidates.
 - If none is chosen, then in each window the candidates agree on whether you may see nothing, and a
@@ -109,6 +113,6 @@ times are rounded outward, so it may include a candidate that misses by less tha
 - That a count isn't too high, against solving again after each possible outcome, with one to five
   sightings and up to four quiet stretches.
 - Nights, against reading the clock every quarter of an hour around its changes in four zones.
-- The usual uncertainty, other ties between windows, and the choice when none is sure to help, on
-  examples.
-- Printing, on examples and by reading the output back for a simulated star.
+- The usual uncertainty, other ties between windows, and which has the best chance when none is sure
+  to help, on examples.
+- Printing, on examples and by reading the output back for a simulated star and generated windows.

@@ -1,4 +1,4 @@
-import extra/ucd/breaks
+import unicode
 
 const minute = 60_000
 const day = 86_400_000
@@ -163,9 +163,10 @@ test "a comment is refused just when Unicode says that the line ends inside it" 
   for code in 0..=0xffff {
     mark = Char.of(u32(code)) else continue
     if mark == '\n' { continue }
-    line = "# hazy{mark}seen"
-    ends = breaks.line_segments(line).filter(segment => segment.break_kind is :mandatory)
-    expect (code, entry_of(line, none, 0) is none) == (code, ends.size > 1)
+
+    // All white space ends a line, apart from tabs and the various spaces.
+    is_break = mark.is_space() and mark != '\t' and unicode.category(mark).label != "Zs"
+    expect (entry_of("# hazy{mark}seen", none, 0) is none) == is_break
   }
 }
 

@@ -1,20 +1,12 @@
 # Notes
 
 ## Open questions
-- **How long does a dimming last?** The spec doesn't say, so a dimming is one instant, its middle. A
-  stretch in which she saw nothing only rules out a period that puts that instant inside it.
-- **What makes a window the best?** It's taken to be the one that leaves the fewest candidates on
-  its unluckiest outcome, and not on average.
 - **Should her own zone's offset need a `T` too, if it's behind UTC?** It doesn't, so in a New York
   winter `seen … 04:30-05:00` is read as 04:30 on her clock, though she may have meant a range.
   Asking for the `T` would catch that, but would refuse `21:30-05:00` there as well.
 - **Should the search give up at some size?** It doesn't, since no period may be dropped and the spec
   gives no limit. So very vague sightings can use up all memory, after a warning, and a range that
   starts at a minute or a mistyped year can take very long, with none. It could refuse such a log.
-- **Should a window's count allow for candidates that split?** It counts those of today's list that
-  are left. Counting their pieces would favor sooner windows when a candidate's interval is wide.
-- **Should a range of periods be allowed to be finer than a millisecond?** It's refused, so the
-  printed `2.8672658` can't be pasted back as `2.8672658d`. It could be read as an exact fraction.
 
 ## Rules that must always hold
 1. Every period in a candidate puts each of my sightings within its uncertainty, at the whole cycle
@@ -28,6 +20,8 @@
 6. A line of my log is never skipped or guessed at. If it can't be read, I'm told which one.
 
 ## Other rules
+- A dimming is one instant, its middle. A stretch in which she saw nothing only rules out a period
+  that puts that instant inside it.
 - A dimming exactly at the start or end of a quiet stretch may have been missed, so it doesn't rule
   a period out. Quiet stretches that touch or overlap count as one.
 - A candidate is one numbering of the sightings with one unbroken interval of periods. So two may
@@ -35,6 +29,8 @@
 - Cycles are listed in order of time, and the earliest sighting is cycle 0. Of two at the same time,
   the more precise is first. Two sightings may be of the same cycle.
 - A sighting doesn't say that the rest of its night was quiet.
+- The best window leaves the fewest candidates on its unluckiest outcome. Its count is of today's
+  candidates, even if they then split.
 - A window is judged by one outcome: no dimming in all of it, or one timing with the median
   uncertainty of her sightings. Seeing several dimmings can only leave fewer candidates.
 - Of windows that tie, the one whose sighting is likely to rule out most is picked, and then the
@@ -42,6 +38,8 @@
 - Forecasts are rounded outward to the millisecond before a window's candidates are counted.
 - If no window is sure to rule out a candidate, one is picked if any might, however slim the chance.
   It's the one that's estimated to rule out most, by a sighting or by seeing nothing.
+- If no window might rule one out, she's told so, and is offered the soonest in which any may dim, if
+  there is one. Of two that start together, it's the longer.
 - With one candidate, the soonest window in which it may dim is picked.
 - A window that has begun is cut to start now. One that's over is ignored. The clock is read to the
   second, and the chosen window is printed exactly, with seconds if it has any.
@@ -50,6 +48,8 @@
 - A sighting or quiet stretch in the future is refused. So is a local time that the clocks skipped
   or repeated, unless it has an offset, and a time or length that's finer than a millisecond. A
   length is read to the nanosecond.
+- The one thing that may be finer than a millisecond is an end of the `period` range that's just a
+  number of days, with up to seven decimal places and any zeros after them. It's read exactly.
 - An offset outside -12:00 to +14:00 is refused. So is a line with a lone CR or a Unicode line break
   inside it, even in a comment.
 - If the clocks skip or repeat an end of her nightly hours, that night gets the shorter reading.

@@ -190,6 +190,18 @@ test "refuses a log that it can't read" with scenarios {
   })
 }
 
+test "refuses a range that ends at her own zone's offset" with scenarios {
+  with_tool(() => {
+    log = """
+      zone America/New_York
+      period 2d to 4d
+      seen 2026-12-01 04:45 +- 5m
+      seen 2026-12-04 04:30-05:00 +- 5m
+      """
+    expect run_command("-", input: log) == refusal("line 4: {logbook.Problem.like_a_range.message}")
+  })
+}
+
 type Seconds = Int where 20_000 <= it <= 800_000
 type Gap = Int where 1 <= it <= 80
 type Error = Int where -600 <= it <= 600

@@ -69,17 +69,33 @@ type Quarter = Int where 0 <= it < 96
 
 fn clock_text(at: Quarter) -> Text { "{(at / 4).zero_pad(2)}:{(at % 4 * 15).zero_pad(2)}" }
 
-test "no range moves a time from where her clock showed it" (from: Quarter, summer: Bool) {
+test "in no zone is a range taken for one time" (from: Quarter, summer: Bool) {
   name = each("UTC", "Europe/Berlin", "America/New_York", "America/St_Johns")
   local_zone = tzdata.load(name) else panic("that's a zone")
   start = "2026-{if summer { "07" } else { "01" }}-04 {clock_text(from)}"
   for to in 0..96 {
     end = clock_text(to)
     for tail in ["-{end}", " -{end}", " - {end}", "-{end[..2]}", "-{end.replace(":", "")}"] {
-      at = parse_time(start + tail, local_zone) catch _ { continue }
-      expect local_zone.format("%F %R", Moment.from_ms(at)) == start
+      for remark in ["", "[hazy]", "[u-ca=hebrew]"] {
+        expect parse_time(start + tail + remark, local_zone) fails _
+      }
     }
   }
+}
+
+test "the form that's shown for a repeated time is accepted on either side of UTC" {
+  (name, date, clock, offset) = each(
+    ("America/New_York", "2026-11-01", "01:30", "-04:00"),
+    ("America/New_York", "2026-11-01", "01:30", "-05:00"),
+    ("Europe/Berlin", "2026-10-25", "02:30", "+01:00"),
+  )
+  local_zone = tzdata.load(name) else panic("that's a zone")
+  expect parse_time("{date} {clock}", local_zone) fails :repeated_time
+
+  example = Problem.repeated_time.message.cut_last(' ').1 else panic("it has several words")
+  expect parse_time(example, local_zone) succeeds
+  expect parse_time("{date}{example[date.size..date.size + 1]}{clock}{offset}", local_zone)
+    == time.parse("{date}T{clock}:00{offset}")?.ms()
 }
 
 test "quiet stretches that touch are one, and a break between them is kept" {

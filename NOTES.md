@@ -1,9 +1,6 @@
 # Notes
 
 ## Open questions
-- **Should her own zone's offset need a `T` too, if it's behind UTC?** It doesn't, so in a New York
-  winter `seen … 04:30-05:00` is read as 04:30 on her clock, though she may have meant a range.
-  Asking for the `T` would catch that, but would refuse `21:30-05:00` there as well.
 - **Should the search give up at some size?** It doesn't, since no period may be dropped and the spec
   gives no limit. So very vague sightings can use up all memory, after a warning, and a range that
   starts at a minute or a mistyped year can take very long, with none. It could refuse such a log.
@@ -18,6 +15,7 @@
 5. The window that I'm sent to is still to come, I can watch in it, and none of my other windows is
    sure to leave fewer candidates.
 6. A line of my log is never skipped or guessed at. If it can't be read, I'm told which one.
+7. In no zone is a range of two clock times taken for one time.
 
 ## Other rules
 - A dimming is one instant, its middle. A stretch in which she saw nothing only rules out a period
@@ -52,6 +50,8 @@
   number of days, with up to seven decimal places and any zeros after them. It's read exactly.
 - An offset outside -12:00 to +14:00 is refused. So is a line with a lone CR or a Unicode line break
   inside it, even in a comment.
+- A name in brackets only stands in for the `T` if a `zone` line would take it. The time still comes
+  from the offset, which isn't checked against that zone.
 - If the clocks skip or repeat an end of her nightly hours, that night gets the shorter reading.
 - If an uncertainty is at least half the shortest period that's still possible, the candidates can
   multiply without limit. The program warns of that on standard error, and carries on.

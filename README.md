@@ -46,9 +46,9 @@ The `zone` line comes first, and the rest may be in any order. `#` starts a comm
 | `window 2027-02-01 19:00 to 2027-02-02 06:00` | Another time when you can watch. |
 
 With no `nightly` or `window` line, it takes 20:00 to 04:00 each night. A time may have seconds, and
-an offset such as `Z` or `+01:00`. One that's behind UTC looks like a range, so unless it's your own
-zone's, write the time with a `T`, as in `2026-03-04T01:00-02:00`. A length looks like `90s`,
-`1h30m` or `2.5d`.
+an offset such as `Z` or `+01:00`. One that's behind UTC looks like a range, so in every zone it needs
+a `T`, as in `2026-03-04T01:00-02:00`, or a zone's name, as in
+`2026-03-04 01:00-02:00[America/Noronha]`. A length looks like `90s`, `1h30m` or `2.5d`.
 
 The period is taken to be constant, and your times are used as they are. The Earth's orbit shifts a
 star's timings by up to 8.3 minutes, so correct for that or allow for it in your uncertainties. The

@@ -30,7 +30,7 @@ pub table Problem | message: Str {
   bad_offset      | "expected one time, and any offset after it has to be from -12:00 to +14:00"
   like_a_range    | "expected one time, not a range. If that's an offset, join date and time with T"
   bad_hours       | "expected two times of day, such as `21:00 to 02:30`"
-  repeated_time   | "the clocks showed that time twice, so add its offset, such as +01:00"
+  repeated_time   | "the clocks showed that time twice, so add T and offset: 2026-11-01T01:30-05:00"
   skipped_time    | "the clocks skipped that time"
   bad_duration    | "expected a length of time, such as 90s, 10m, 1h30m or 2.5d"
   too_fine        | "times and lengths have to be whole milliseconds"
@@ -236,25 +236,22 @@ fn parse_time(text: Str, local_zone: Zone) -> Int {
     fail Problem.bad_offset
   }
 
-  at = match parsed.moment_in(local_zone) {
-    :unique(moment) => moment
+  if looks_like_a_range(text) { fail Problem.like_a_range }
+
+  match parsed.moment_in(local_zone) {
+    :unique(moment) => moment.ms()
     :ambiguous(_, _) => fail Problem.repeated_time
     :skipped(_, _) => fail Problem.skipped_time
   }
-
-  // 01:00-02:00 may be a range too, unless her own clock is two hours behind UTC.
-  own_offset = local_zone.offset_at(at).seconds
-  if looks_like_a_range(text) and not (own_offset < 0 and parsed.offset == own_offset) {
-    fail Problem.like_a_range
-  }
-
-  at.ms()
 }
 
-// A time that's joined to its date by a T, or has a tag such as [America/Noronha], is a timestamp.
+// 01:00-02:00 is only a time and its offset if it's joined to its date by a T, or has a zone's name
+// after it, such as [America/Noronha].
 fn looks_like_a_range(text: Str) -> Bool {
-  (date, some(clock)) = text.cut(' ') else return false
-  not date.has('T') and clock.has('-') and not clock.has('[')
+  (stamp, tags) = text.cut('[')
+  (date, some(clock)) = stamp.cut(' ') else return false
+  names_a_zone = tags is some(names) and tzdata.load(names.cut(']').0) is not none
+  clock.has('-') and not date.has('T') and not names_a_zone
 }
 
 fn parse_length(text: Str) -> Size {

@@ -53,10 +53,10 @@ test "a range that ends after midnight isn't read as a time and its offset" {
   }
 }
 
-test "an offset behind UTC is read if it's her own, or is part of a timestamp" {
+test "an offset behind UTC is read if it has a T or a zone's name" {
   (name, text) = each(
-    ("America/New_York", "2026-11-01 01:30-05:00"),
-    ("America/Halifax", "2026-11-01 02:30 -0400"),
+    ("America/New_York", "2026-11-01T01:30-05:00"),
+    ("America/Halifax", "2026-11-01 02:30 -0400[America/Halifax][u-ca=gregory]"),
     ("Europe/Berlin", "2026-11-01T01:30-05:00"),
     ("Europe/Berlin", "2026-11-01T01:30 -05:00"),
     ("Europe/Berlin", "2026-11-01 01:30-05:00[America/New_York]"),

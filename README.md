@@ -48,7 +48,9 @@ The `zone` line comes first, and the rest may be in any order. `#` starts a comm
 With no `nightly` or `window` line, it takes 20:00 to 04:00 each night. A time may have seconds, and
 an offset such as `Z` or `+01:00`. One that's behind UTC looks like a range, so in every zone it needs
 a `T`, as in `2026-03-04T01:00-02:00`, or a zone's name, as in
-`2026-03-04 01:00-02:00[America/Noronha]`. A length looks like `90s`, `1h30m` or `2.5d`.
+`2026-03-04 01:00-02:00[America/Noronha]`. A length looks like `90s`, `1h30m` or `2.5d`. Times and
+lengths have to be whole milliseconds, except that a `period` line takes days with up to seven
+decimal places, as they're printed: `period 2.8672658d to 2.8673581d`.
 
 The period is taken to be constant, and your times are used as they are. The Earth's orbit shifts a
 star's timings by up to 8.3 minutes, so correct for that or allow for it in your uncertainties. The

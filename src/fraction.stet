@@ -37,8 +37,13 @@ pub fn Periods.between(shortest: Int, longest: Int) -> Periods? {
     }
   }
 
-  if not (0 < shortest <= longest) { return none }
-  Periods { shortest: Fraction { numerator: shortest }, longest: Fraction { numerator: longest } }
+  Periods.from_ends(Fraction { numerator: shortest }, Fraction { numerator: longest })
+}
+
+// This is `between` for ends that needn't be whole.
+pub fn Periods.from_ends(shortest: Fraction, longest: Fraction) -> Periods? {
+  if shortest.numerator <= 0 or longest.is_below(shortest) { return none }
+  Periods { shortest, longest }
 }
 
 // Keeps the periods for which `cycles` of them last at most `time`. Either may be negative.

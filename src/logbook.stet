@@ -5,7 +5,7 @@ import time
 import tzdata
 import zone { Zone }
 import ./ephemeris { Cycle, Ephemeris }
-import ./fraction { Periods }
+import ./fraction { Fraction, Periods }
 import ./schedule { Hours, Schedule }
 import ./solver { Evidence, solve, true_evidence_keeps_the_period }
 import ./span { Span, covers, joined }
@@ -185,7 +185,28 @@ fn has_stray_break(line: Str) -> Bool {
 
 fn parse_periods(text: Str) -> Periods {
   (shortest, longest) = ends_of(text)
-  Periods.between(parse_length(shortest), parse_length(longest)) else fail Problem.bad_periods
+  Periods.from_ends(parse_period(shortest), parse_period(longest)) else fail Problem.bad_periods
+}
+
+// Periods are printed in days to seven places. The last place is worth 8,640 microseconds, so a
+// Duration holds one exactly.
+fn parse_period(text: Str) -> Fraction {
+  if not is_days_to_seven_places(text) { return Fraction { numerator: parse_length(text) } }
+
+  length = time.parse_duration(text) else fail Problem.bad_duration
+  common = length.micros().gcd(1000)
+  Fraction { numerator: length.micros() / common, denominator: 1000 / common }
+}
+
+const digit_set = ascii_set("0123456789")
+
+fn is_days_to_seven_places(text: Str) -> Bool {
+  (whole, some(rest)) = text.cut('.') else return false
+  end = rest.skip(0, digit_set)
+
+  // With 1 in place of the number, any spelling of days, such as `2.5 days` or P2.5D, is one day.
+  unit = "{whole.trim_chars(digit_set)}1{rest[end..]}"
+  time.parse_duration(unit) == 24h and rest.bytes[min(7, end)..end].all(digit => digit == '0')
 }
 
 fn parse_sighting(text: Str, local_zone: Zone, now: Int) -> Span {

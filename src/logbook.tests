@@ -144,6 +144,7 @@ test "a line that can't be read is named" {
     ("seen 2026-01-04 21:30 +- -10m", Problem.bad_duration),
     ("seen 2026-01-04 21:30 +- 1.5ms", Problem.too_fine),
     ("seen 2026-01-04 21:30:00.0001 +- 1s", Problem.too_fine),
+    ("seen 2026-01-04 21:30 +- 0.0069444d", Problem.too_fine),
     ("seen 2026-01-04 21:30 +- 500ns", Problem.too_fine),
     ("seen 2026-01-04 21:30 +- 1 min 1.0000005 s", Problem.too_fine),
     ("nightly 21:00 to 02:00:00.0005", Problem.too_fine),
@@ -162,6 +163,32 @@ test "zeros past the millisecond, and spaces in a length, do no harm" {
   expect parse_time_of_day("00:00:00.001000").ms_since_midnight() == 1
   expect parse_length(each("61.0010000s", "1 min 1.001 s", "+61001000000ns", "PT1M1.001S"))
     == 61_001
+}
+
+// In ten-millionths of a day, up to about 27,000 years.
+type Printed = Int where 1 <= it <= 100_000_000_000_000
+
+test "any printed period is read back exactly" (units: Printed) {
+  number = "{units / 10_000_000}.{(units % 10_000_000).zero_pad(7)}"
+  text = each("{number}d", "{number} days", "+{number}00d", "P{number}D")
+  Periods { shortest, longest } = parse_periods("{text} to {text}")
+  expect shortest == longest
+  expect i128(shortest.numerator) * 10_000_000 == i128(units) * day * shortest.denominator
+}
+
+test "any other period has to be whole milliseconds" {
+  text = each("2.86726581d", "1w0.0000001d", "8.64ms", "1.0000001h", "1.0000001w", "1d0.0005s")
+  expect parse_periods("{text} to 10d") fails :too_fine
+  expect parse_periods("1ms to {text}") fails :too_fine
+  expect parse_periods("0.00000125d to 1.5s") == Periods.between(108, 1500)
+}
+
+test "a range in days is positive and in order, to the last place" {
+  expect parse_periods("2.8672659d to 2.8672658d") fails :bad_periods
+  expect parse_periods("0.0000001d to 8ms") fails :bad_periods
+  expect parse_periods("0.0000000d to 1d") fails :bad_periods
+  expect parse_periods("-0.5d to 1d") fails :bad_duration
+  expect parse_periods("-0.0000001d to 1d") fails :too_fine
 }
 
 test "she can log what happened just now" {

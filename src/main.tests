@@ -12,6 +12,7 @@ const two_sightings = """
   """
 
 const now = "--now 2020-01-12T12:00:00Z"
+const in_2027 = "--now 2027-01-07T12:00:00Z"
 
 fn with_tool(scene: fn()) {
   scenarios.run(main, autostart: false, files: [("star.txt", two_sightings)], scene)
@@ -199,6 +200,43 @@ test "refuses a range that ends at her own zone's offset" with scenarios {
       seen 2026-12-04 04:30-05:00 +- 5m
       """
     expect run_command("-", input: log) == refusal("line 4: {logbook.Problem.like_a_range.message}")
+  })
+}
+
+test "a printed period can be pasted back" with scenarios {
+  with_tool(() => {
+    log = """
+      zone Europe/Berlin
+      period 2.8672658d to 2.8673001d
+      seen 2025-01-12 22:44 +- 10m
+      seen 2025-10-20 23:31 +- 15m
+      seen 2026-02-06 21:40 +- 10m
+      seen 2026-10-23 00:02 +- 5m
+      quiet 2025-01-13 19:30 to 2025-01-14 02:00
+      quiet 2025-10-24 21:00 to 2025-10-25 03:00
+      nightly 20:00 to 02:00
+      """
+    expected = """
+      1 candidate fits 4 sightings and 2 quiet stretches.
+
+      #  Period in days          Exactly                             Cycle of each sighting
+      1  2.8672658 to 2.8673001  311041/108480 to 28673001/10000000  0 98 136 226
+
+      Best of 30 upcoming windows: 2027-01-16 20:00 to 2027-01-17 02:00 CET
+      There's only one candidate, and another timing may narrow it.
+
+      #1  dims  2027-01-16 23:22 to 23:35 CET
+
+      """
+    expect run_command("- {in_2027}", input: log) == CommandResult { stdout: expected }
+  })
+}
+
+test "an uncertainty can't be as fine as a printed period" with scenarios {
+  with_tool(() => {
+    log = "zone UTC\nperiod 2.8672658d to 2.8673581d\nseen 2027-01-01 22:00 +- 0.0069444d"
+    expect run_command("-", input: log)
+      == refusal("line 3: times and lengths have to be whole milliseconds")
   })
 }
 

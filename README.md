@@ -27,7 +27,8 @@ No dimming for #1, #3, #5.
 
 The fractions are in days too, and include both ends. The decimals are rounded outward. After you've
 watched, add what happened to the log and run it again. A candidate that's left may split into
-several, so the new list can be longer.
+several, so the new list can be longer. If no window is likely to tell the candidates apart, you're
+offered the soonest in which any may dim, since another timing may still narrow them.
 
 Without `--now`, it plans from the present. `--nights N` looks N nights ahead in place of 30, and
 `-` reads the log from standard input. It exits with 1 if no period fits, and with 2 for a mistake
@@ -105,6 +106,8 @@ That the predictions are no vaguer than they need be is only tested.
 - If none is chosen, then in each window the candidates agree on whether you may see nothing, and a
   timing that's predicted for one is within the stated uncertainty of a prediction for each other.
 - Of the windows that have a count of one and a predicted dimming, the soonest is chosen.
+- If none is chosen as the best, you're offered the soonest that has a predicted dimming, if any has.
+  Of two that start together, it's the longer.
 
 A count comes from the predicted times, so that it's no higher than it need be is only tested. Those
 times are rounded outward, so it may include a candidate that misses by less than a millisecond.

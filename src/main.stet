@@ -47,8 +47,8 @@ fn refuse(mistake: Mistake) -> u8 {
 
 fn advise(log: Logbook, candidates: [Candidate], now: Int, nights: Size) -> Text {
   windows = log.schedule.upcoming(log.zone, now, nights)
-  plan = planner.best_plan(candidates, windows, planner.usual_precision(log.evidence.sightings))
-  report.advice(plan, candidates.size, windows.size, log.schedule.has_nights(), log.zone)
+  choice = planner.choose(candidates, windows, planner.usual_precision(log.evidence.sightings))
+  report.advice(choice, candidates.size, windows.size, log.schedule.has_nights(), log.zone)
 }
 
 fn main() -> u8 {
@@ -65,17 +65,17 @@ fn main() -> u8 {
     last logbook.parse returned log and schedule == log.schedule and identical(local_zone, log.zone)
   }
 
-  claim before planner.best_plan(compared, offered, _) {
+  claim before planner.choose(compared, offered, _) {
     (last solver.solve returned found and compared == found)
       and (last Schedule.upcoming returned windows and offered == windows)
   }
 
-  claim before report.advice(plan, _, _, _, _) {
-    last planner.best_plan returned best and plan == best
+  claim before report.advice(choice, _, _, _, _) {
+    last planner.choose returned made and choice == made
   }
 
-  claim before report.advice(plan, _, _, _, _) {
-    if plan is some(chosen) {
+  claim before report.advice(choice, _, _, _, _) {
+    if choice is :best(chosen) | :may_narrow(chosen) {
       (last solver.solve returned found and chosen.is_safe_for(found))
         and (last Schedule.upcoming returned windows and windows.has(chosen.window))
     }

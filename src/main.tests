@@ -105,6 +105,65 @@ test "says when no window is worth watching" with scenarios {
   })
 }
 
+const none_tells = "none is likely to tell the candidates apart."
+
+test "offers a window in which a timing would narrow wide candidates" with scenarios {
+  with_tool(() => {
+    log = """
+      zone UTC
+      period 1d to 10d
+      seen 2027-01-01 22:00 +- 10m
+      quiet 2027-01-03 20:00 to 2027-01-04 04:00
+      """
+    expected = """
+      2 candidates fit 1 sighting and 1 quiet stretch.
+
+      #  Period in days           Exactly             Cycle of each sighting
+      1  1.1215277 to 1.9236112   323/288 to 277/144  0
+      2  2.2430555 to 10.0000000  323/144 to 10       0
+
+      Of 30 upcoming windows, {none_tells} Add a `window` line, or raise --nights.
+      Another timing may still narrow them: 2027-01-04 20:00 to 2027-01-05 04:00 UTC
+
+      #1  may dim  2027-01-04 20:00 to 2027-01-05 04:00 UTC
+      #2  may dim  2027-01-04 20:00 to 2027-01-05 04:00 UTC
+
+      """
+    expect run_command("- --now 2027-01-04T12:00:00Z", input: log)
+      == CommandResult { stdout: expected }
+  })
+}
+
+test "offers the soonest and longest window in which the candidates all dim" with scenarios {
+  with_tool(() => {
+    log = """
+      zone UTC
+      period 36h to 5d
+      seen 2027-01-01 22:00 +- 10m
+      seen 2027-01-05T17:00-05:00 +- 10m
+      window 2027-01-13 20:00 to 2027-01-14 04:00
+      window 2027-01-09 20:00 to 2027-01-09 23:00
+      window 2027-01-09 20:00 to 2027-01-10 04:00
+      window 2027-01-08 20:00 to 2027-01-09 04:00
+      """
+    expected = """
+      2 candidates fit 2 sightings and 0 quiet stretches.
+
+      #  Period in days          Exactly             Cycle of each sighting
+      1  1.9930555 to 2.0069445  287/144 to 289/144  0 2
+      2  3.9861111 to 4.0138889  287/72 to 289/72    0 1
+
+      Of 4 upcoming windows, {none_tells} Add a `window` or `nightly` line.
+      Another timing may still narrow them: 2027-01-09 20:00 to 2027-01-10 04:00 UTC
+
+      #1  dims  2027-01-09 21:30 to 22:30 UTC
+      #2  dims  2027-01-09 21:30 to 22:30 UTC
+
+      """
+    expect run_command("- {in_2027}", input: log) == CommandResult { stdout: expected }
+  })
+}
+
 test "doesn't suggest --nights if she only listed windows" with scenarios {
   with_tool(() => {
     expect advice_for(two_sightings + "window 2020-01-13 00:00 to 2020-01-13 01:00")
@@ -335,9 +394,12 @@ test "what's printed of a simulated star comes true" (
       .map(line => line.words().list())
       .filter(row => row[7..].join(" ") == cycles)
     expect rows.size == 1 and excess(rows[0][4], period) <= 0 <= excess(rows[0][6], period)
-    if parts[2].starts_with("Of 30 upcoming windows, none") { return }
+    offer = parts[2].cut_text(": ").1 else {
+      expect parts[2].starts_with("Of 30 upcoming windows, none")
+      return
+    }
 
-    (start, end) = printed_stretch(parts[2].lines()[0].words().list()[5..])
+    (start, end) = printed_stretch(offer.lines()[0].words().list())
     expect end > today and end % 86_400 == (dusk + 6) % 24 * 3600
     expect start == max(end - 6 * 3600, today)
 

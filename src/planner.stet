@@ -13,6 +13,9 @@ import ./span { Span, joined }
 // `precision`. There's a forecast for each candidate.
 pub data Plan { window: Span, precision: Size, most_left: Int, forecasts: List<Forecast> }
 
+// `may_narrow` is for when no window tells the candidates apart, but she could time a dimming.
+pub type Choice = best(Plan) | may_narrow(Plan) | stay_in
+
 // Each forecast is for the candidate in the same place, and no outcome leaves more than
 // `most_left`.
 pub spec fn Plan.is_safe_for(self, candidates: [Candidate]) -> Bool {
@@ -26,8 +29,10 @@ pub spec fn Plan.is_safe_for(self, candidates: [Candidate]) -> Bool {
 }
 
 // A dimming is forecast in the window, and any outcome leaves at most one candidate.
-spec fn Plan.settles_it(self) -> Bool {
-  @most_left == 1 and any forecast in @forecasts { forecast.has_dimming_in(@window) }
+spec fn Plan.settles_it(self) -> Bool { @most_left == 1 and @has_dimming() }
+
+spec fn Plan.has_dimming(self) -> Bool {
+  any forecast in @forecasts { forecast.has_dimming_in(@window) }
 }
 
 // Whatever one candidate may do in the window, all the others allow for.
@@ -70,9 +75,40 @@ pub fn usual_precision(sightings: [Span]) -> Size {
   sightings.map(sighting => sighting.length() / 2).sorted()[sightings.size / 2]
 }
 
-// Returns none if no window is worth watching. If there's just one candidate, this picks the first
-// window in which it may dim.
-pub fn best_plan(candidates: [Candidate], windows: [Span], precision: Size) -> Plan? {
+pub fn choose(candidates: [Candidate], windows: [Span], precision: Size) -> Choice {
+  claim if result is :best(plan) | :may_narrow(plan) {
+    windows.has(plan.window) and plan.precision == precision and plan.is_safe_for(candidates)
+  }
+
+  claim match best_plan(candidates, windows, precision) {
+    some(best) => result is :best(plan) and plan == best
+    none => result is not :best(_)
+  }
+
+  claim if result is :may_narrow(plan) { plan.has_dimming() }
+
+  // She's never left without a window while a candidate may dim in one.
+  claim every window in windows {
+    if result is not :best(_) and Plan(candidates, window, precision).has_dimming() {
+      result is :may_narrow(plan)
+        and (plan.window.start < window.start
+          or (plan.window.start == window.start and plan.window.end >= window.end))
+    }
+  }
+
+  if best_plan(candidates, windows, precision) is some(plan) { return :best(plan) }
+
+  for window in windows.sorted_by(each => (each.start, -each.end)) {
+    plan = Plan(candidates, window, precision)
+    if plan.may_dim() { return :may_narrow(plan) }
+  }
+
+  :stay_in
+}
+
+// Returns none if no window might rule out a candidate. If there's just one candidate, this picks
+// the first window in which it may dim.
+fn best_plan(candidates: [Candidate], windows: [Span], precision: Size) -> Plan? {
   claim if result is some(plan) {
     windows.has(plan.window) and every other in windows {
       plan.most_left <= Plan(candidates, other, precision).most_left
@@ -169,6 +205,12 @@ fn Plan.new(candidates: [Candidate], window: Span, precision: Size) -> Plan {
   Plan { window, precision, most_left: max(left_by_quiet, left_by_sighting), forecasts }
 }
 
+fn Plan.may_dim(self) -> Bool {
+  claim result == @has_dimming()
+
+  @forecasts.any(forecast => not forecast.dimmings_in(@window).is_empty())
+}
+
 fn Plan.forecasts_differ(self) -> Bool {
   claim result or @tells_nothing()
 
@@ -189,8 +231,7 @@ fn Plan.promise(self) -> F64 {
 
   // If only one can be left, then any window with a dimming is as good as another.
   if @most_left == 1 {
-    may_dim = @forecasts.any(forecast => not forecast.dimmings_in(@window).is_empty())
-    return if may_dim { 1.0 } else { 0.0 }
+    return if @may_dim() { 1.0 } else { 0.0 }
   }
 
   agreeing = agreement(@forecasts, @window, @precision)

@@ -71,6 +71,17 @@ test "no window is picked if the candidates agree in all of them" {
   expect choice([], [span(650, 750)]) is none
 }
 
+test "if the candidates agree, the soonest window with a dimming is offered, and the longer of two" {
+  windows = [span(1790, 1810), span(1150, 1210), span(650, 750), span(1150, 1250), span(1160, 1290)]
+  expect choose(aliases(190), each(copy windows[..], windows.reversed()), 5)
+    is :may_narrow(Plan { window: Span { start: 1150, end: 1250 }, .. })
+}
+
+test "a dimming that's only near a window isn't worth going out for" {
+  expect choose(aliases(190), [span(650, 750), span(1204, 1250)], 5) is :stay_in
+  expect choose(aliases(190), [span(650, 750), span(1203, 1250)], 5) is :may_narrow(_)
+}
+
 test "a lone candidate gets its next dimming" {
   expect choice(aliases(590), [span(650, 750), span(1750, 1850), span(1150, 1250)])
     == (span(1150, 1250), 1)

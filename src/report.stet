@@ -3,7 +3,7 @@ import time { TimeOfDay }
 import unicode
 import zone { Zone }
 import ./fraction { Fraction }
-import ./planner { Plan }
+import ./planner { Choice, Plan }
 import ./solver { Candidate, Evidence }
 import ./span { Span }
 
@@ -55,9 +55,9 @@ fn decimal_days(period: Fraction, rounding: Round) -> Text {
   "{units / scale}.{Int(units % scale).zero_pad(decimal_places)}"
 }
 
-// `plan` is the best of `window_count` windows, or none if none was worth watching.
+// `choice` was made from `window_count` windows.
 pub fn advice(
-  plan: Plan?,
+  choice: Choice,
   candidate_count: Int,
   window_count: Int,
   has_nights: Bool,
@@ -72,19 +72,21 @@ pub fn advice(
 
   if window_count == 0 { return "There's no upcoming window. {hint}\n" }
 
-  chosen = plan else {
-    finding = if candidate_count == 1 {
-      "has a dimming"
-    } else {
-      "is likely to tell the candidates apart"
-    }
-
-    return "Of {windows}, none {finding}. {hint}\n"
+  finding = if candidate_count == 1 {
+    "has a dimming"
+  } else {
+    "is likely to tell the candidates apart"
   }
 
-  window = chosen.window
-  "Best of {windows}: {stretch_text(window, local_zone)}\n{outlook(chosen)}\n\n"
-    + predictions(chosen, local_zone)
+  no_best = "Of {windows}, none {finding}. {hint}\n"
+  match choice {
+    :best(plan) => "Best of {windows}: {stretch_text(plan.window, local_zone)}\n{outlook(plan)}\n\n"
+      + predictions(plan, local_zone)
+    :may_narrow(plan) => no_best
+      + "Another timing may still narrow them: {stretch_text(plan.window, local_zone)}\n\n"
+      + predictions(plan, local_zone)
+    :stay_in => no_best
+  }
 }
 
 fn outlook(plan: Plan) -> Text {

@@ -35,8 +35,9 @@ test "the window that's printed is the one that was judged" (from: u16, length: 
   start = Int(from) * each(1, 1000, minute)
   end = (start + length).round_up(each(1, 1000, minute))
   plan = Plan { window: Span { start, end }, precision: 0, most_left: 0, forecasts: [] }
-  text = advice(plan, 0, 1, false, Zone.new_utc())
-  words = text.lines()[0].words().list()[5..]
+  (choice, line, first_word) = each((Choice.best(plan), 0, 5), (Choice.may_narrow(plan), 1, 6))
+  text = advice(choice, 0, 1, false, Zone.new_utc())
+  words = text.lines()[line].words().list()[first_word..]
   end_date = if words.size == 6 { words[3] } else { words[0] }
   expect read_back(words[0], words[1]) == start
   expect read_back(end_date, words[words.size - 2]) == end

@@ -1,9 +1,7 @@
 # Notes
 
 ## Open questions
-- **Should the search give up at some size?** It doesn't, since no period may be dropped and the spec
-  gives no limit. So very vague sightings can use up all memory, after a warning, and a range that
-  starts at a minute or a mistyped year can take very long, with none. It could refuse such a log.
+None.
 
 ## Rules that must always hold
 1. Every period in a candidate puts each of my sightings within its uncertainty, at the whole cycle
@@ -16,6 +14,8 @@
    sure to leave fewer candidates.
 6. A line of my log is never skipped or guessed at. If it can't be read, I'm told which one.
 7. In no zone is a range of two clock times taken for one time.
+8. A list that's printed is whole. Giving up never looks like a shorter list, or like "No period
+   fits".
 
 ## Other rules
 - A dimming is one instant, its middle. A stretch in which she saw nothing only rules out a period
@@ -53,5 +53,3 @@
 - A name in brackets only stands in for the `T` if a `zone` line would take it. The time still comes
   from the offset, which isn't checked against that zone.
 - If the clocks skip or repeat an end of her nightly hours, that night gets the shorter reading.
-- If an uncertainty is at least half the shortest period that's still possible, the candidates can
-  multiply without limit. The program warns of that on standard error, and carries on.

@@ -31,8 +31,8 @@ several, so the new list can be longer. If no window is likely to tell the candi
 offered the soonest in which any may dim, since another timing may still narrow them.
 
 Without `--now`, it plans from the present. `--nights N` looks N nights ahead in place of 30, and
-`-` reads the log from standard input. It exits with 1 if no period fits, and with 2 for a mistake
-in the log or the command line.
+`-` reads the log from standard input. It exits with 1 if no period fits, with 2 for a mistake in
+the log or the command line, and with 3 if there are too many possibilities.
 
 ## The log
 The `zone` line comes first, and the rest may be in any order. `#` starts a comment.
@@ -57,10 +57,9 @@ The period is taken to be constant, and your times are used as they are. The Ear
 star's timings by up to 8.3 minutes, so correct for that or allow for it in your uncertainties. The
 program knows nothing of daylight, the weather or when the star is up.
 
-Two sightings two years apart, with periods from an hour up, give 15,000 candidates in under a
-second. From 10 minutes up, they give 93,000 and take about 20 seconds. Uncertainties as long as the
-shortest period cost far more: 12 sightings to `+- 1h`, with periods from an hour up, use over 15 GB
-within a minute. The program warns of that, but doesn't stop.
+## Limits
+Up to 100,000 candidates are listed. If more fit, or finding them is too much work, it prints no
+list and exits with 3. Check your years, raise the shortest period or tighten the uncertainties.
 
 ## What's proved
 These hold whenever the program gets as far as an answer, for every period and starting time that is

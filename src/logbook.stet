@@ -297,11 +297,11 @@ spec fn Entry.is_true_of(self, star: Ephemeris) -> Bool {
 
 // If every line that she wrote is true of the star, its period is listed, whatever their order.
 pub proof fn a_true_log_keeps_the_true_period(text: Str, now: Int, star: Ephemeris) {
-  claim if parse(text, now) returns log {
+  claim if parse(text, now) returns log and solve(log.evidence) returns candidates {
     if every entry: Entry {
       if says(lines_of(text), log.zone, now, entry) { entry.is_true_of(star) }
     } {
-      any candidate in solve(log.evidence) { candidate.periods.holds(star.period) }
+      any candidate in candidates { candidate.periods.holds(star.period) }
     }
   }
 

@@ -3,6 +3,7 @@ import cli
 import io
 import system
 import time
+import ./budget { TooMuch }
 import ./logbook { Logbook, Mistake }
 import ./planner
 import ./report
@@ -29,10 +30,11 @@ Options is cli.Cli { log as "LOG", now as "--now TIME" }
 
 const exit_nothing_fits: u8 = 1
 const exit_bad_input: u8 = 2
+const exit_too_many: u8 = 3
 
-const vague_warning = """
-  eclipses: warning: an uncertainty is half the shortest period or more, so there may be a huge
-  number of candidates. If this takes too long, stop it and raise the shortest period.
+const too_many = """
+  eclipses: there are too many possibilities.
+  You should check your years, raise the shortest period or tighten the uncertainties.
   """
 
 fn read_log(log: cli.FileOrDash) -> Text {
@@ -53,7 +55,7 @@ fn advise(log: Logbook, candidates: [Candidate], now: Int, nights: Size) -> Text
 
 fn main() -> u8 {
   // The other modules' claims only reach her if each step is given what the one before returned.
-  claim before solver.solve(evidence) {
+  claim before solver.solve(evidence, _) {
     last logbook.parse returned log and evidence == log.evidence
   }
 
@@ -81,6 +83,9 @@ fn main() -> u8 {
     }
   }
 
+  // Giving up never looks like an answer.
+  claim if solver.solve failed _ { result == 3 and report.candidate_list never called }
+
   options = cli.read<Options>("eclipses") catch e { return cli.report(e) }
   text = read_log(options.log) catch e { return io.report(exit_bad_input, "eclipses: {e}") }
 
@@ -88,8 +93,11 @@ fn main() -> u8 {
   now = (options.now?.moment() else Moment.from_seconds(Clock.now().seconds())).ms()
   log = logbook.parse(text, now) catch mistake { return refuse(mistake) }
 
-  if log.evidence.has_vague_sighting() { io.print_error(vague_warning) }
-  candidates = solver.solve(log.evidence)
+  candidates = solver.solve(log.evidence) catch TooMuch(_) {
+    io.print_error(too_many)
+    return exit_too_many
+  }
+
   Console.print(report.candidate_list(log.evidence, candidates).trim_end())
   if candidates.is_empty() { return exit_nothing_fits }
 

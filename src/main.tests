@@ -228,11 +228,19 @@ test "says so if nothing fits" with scenarios {
   })
 }
 
-test "warns of a sighting that's too vague for the range, and still answers" with scenarios {
+test "a vague sighting gets an answer and no warning, if little fits" with scenarios {
   with_tool(() => {
     ran = run_command("- {now}", input: two_sightings + "seen 2020-01-05 00:00 +- 36h")
     expect ran.exit_code == 0 and ran.stdout.starts_with("1 candidate fits 3 sightings")
-    expect ran.stderr == "{vague_warning}\n"
+    expect ran.stderr == ""
+  })
+}
+
+test "gives up if there are too many possibilities, and prints no list" with scenarios {
+  with_tool(() => {
+    log = "zone UTC\nperiod 1s to 10d\nseen 2025-01-12 22:44:00 +- 0s\n"
+      + each("seen 2026-10-22 22:59:10 +- 0s", "quiet 2026-10-22 22:59:10 to 2026-10-22 22:59:11")
+    expect run_command("-", input: log) == CommandResult { exit_code: 3, stderr: "{too_many}\n" }
   })
 }
 

@@ -133,6 +133,15 @@ pub fn Region.cycles_for(self, clue: Clue) -> (Int, Int) {
   (ceiling.cycle + fewest, floor.cycle + most + clue.back)
 }
 
+// Returns how many cycles `split` tries, each of which may become a part.
+pub fn Region.tries_for(self, clue: Clue) -> Int {
+  (first, last) = @cycles_for(clue)
+  last - first + 1
+}
+
+// Trying a cycle reads each bound, and may copy it.
+pub fn Region.bound_count(self) -> Int { @floors.size + @ceilings.size }
+
 // Returns the lowest number of cycles, perhaps negative, that can last at least `time`.
 fn fewest_cycles(periods: Periods, time: Int) -> Int {
   claim every period: Period {

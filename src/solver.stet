@@ -1,10 +1,14 @@
 // Finds every period that fits the evidence, by trying each possible cycle number for each clue.
 part proofs/solver
 
+import ./budget { Budget, TooMuch }
 import ./ephemeris { Cycle, Ephemeris, Explanation }
 import ./fraction { Fraction, Period, Periods }
 import ./region { Clue, Region, has_a_star, has_epoch, quiet_is_a_clue }
 import ./span { Span, covers, joined }
+
+const most_candidates = 100_000
+const search_budget = Budget { total: 2_000_000_000, per_step: 16_000_000 }
 
 // Each sighting's span holds a dimming. No dimming is strictly inside a quiet span, so those that
 // touch have to be joined first. Cycles are counted from the first sighting.
@@ -41,15 +45,18 @@ spec fn has_sightings(theory: Explanation, sightings: [Span]) -> Bool {
     and every i in 0..sightings.size { theory.star.dims_in(sightings[i], theory.cycles[i]) }
 }
 
-// Returns the candidates, with the shortest period first.
-pub fn solve(evidence: Evidence) -> List<Candidate> {
+// Returns the candidates, with the shortest period first. It fails with TooMuch if there are too
+// many, or if finding them is too much work.
+pub fn solve(evidence: Evidence, limits: Budget = search_budget) -> List<Candidate> {
   // Each period of each candidate fits, at the candidate's cycle numbers.
-  claim every candidate in result {
-    every period: Period {
-      if candidate.periods.holds(period) {
-        any star: Ephemeris {
-          star.period == period
-            and evidence.is_fitted_by(Explanation { star, cycles: candidate.cycles })
+  claim if succeeds {
+    every candidate in result {
+      every period: Period {
+        if candidate.periods.holds(period) {
+          any star: Ephemeris {
+            star.period == period
+              and evidence.is_fitted_by(Explanation { star, cycles: candidate.cycles })
+          }
         }
       }
     }
@@ -57,23 +64,30 @@ pub fn solve(evidence: Evidence) -> List<Candidate> {
 
   // Whatever fits is listed, with its cycle numbers.
   claim every theory: Explanation {
-    if evidence.is_fitted_by(theory) and theory.cycles[0] == 0 {
+    if succeeds and evidence.is_fitted_by(theory) and theory.cycles[0] == 0 {
       any candidate in result { lists(candidate, theory.cycles, theory.star.period) }
     }
   }
 
   // A candidate's regions hold every star that fits at its cycle numbers and periods, and no other.
-  claim every candidate in result {
-    every star: Ephemeris {
-      candidate.holds(star) == evidence.is_fitted_as(candidate, star)
+  claim if succeeds {
+    every candidate in result {
+      every star: Ephemeris {
+        candidate.holds(star) == evidence.is_fitted_as(candidate, star)
+      }
     }
   }
 
-  claim result.sorted((a, b) => a.periods.shortest.is_below(b.periods.shortest))
+  claim if succeeds {
+    result.sorted((a, b) => a.periods.shortest.is_below(b.periods.shortest))
+  }
 
-  branches = search(evidence)
+  claim if succeeds { result.size <= 100_000 }
+
+  branches = search(evidence, limits)
   spec found = branches
   var candidates = gathered(branches)
+  if candidates.size > most_candidates { fail TooMuch {} }
   proof every_period_fits(evidence, found, candidates)
   proof regions_are_exact(evidence, found, candidates)
   candidates.sort_with((a, b) => a.periods.shortest.is_below(b.periods.shortest))
@@ -90,8 +104,8 @@ spec fn allows(branches: [Branch], theory: Explanation) -> Bool {
   }
 }
 
-fn search(evidence: Evidence) -> List<Branch> {
-  claim every theory: Explanation {
+fn search(evidence: Evidence, limits: Budget) -> List<Branch> {
+  claim fails or every theory: Explanation {
     allows(result, theory) == (evidence.is_fitted_by(theory) and theory.cycles[0] == 0)
   }
 
@@ -104,12 +118,14 @@ fn search(evidence: Evidence) -> List<Branch> {
   }
 
   periods = evidence.periods_to_search() else return []
-  without_quiet(with_sightings(periods, evidence.sightings), evidence.quiet)
+  var allowed = limits
+  branches = with_sightings(periods, evidence.sightings, edit allowed)
+  without_quiet(branches, evidence.quiet, edit allowed)
 }
 
-fn with_sightings(periods: Periods, sightings: [Span]) -> List<Branch> {
+fn with_sightings(periods: Periods, sightings: [Span], edit allowed: Budget) -> List<Branch> {
   require sightings.size > 0
-  claim every theory: Explanation {
+  claim fails or every theory: Explanation {
     allows(result, theory)
       == (periods.holds(theory.star.period)
         and has_sightings(theory, sightings)
@@ -125,20 +141,20 @@ fn with_sightings(periods: Periods, sightings: [Span]) -> List<Branch> {
           and theory.cycles[0] == 0)
     }
 
-    branches = after_sighting(branches, sightings[index])
+    branches = after_sighting(branches, sightings[index], edit allowed)
   }
 
   branches
 }
 
-fn without_quiet(take branches: List<Branch>, quiet: [Span]) -> List<Branch> {
-  claim every theory: Explanation {
+fn without_quiet(take branches: List<Branch>, quiet: [Span], edit allowed: Budget) -> List<Branch> {
+  claim fails or every theory: Explanation {
     allows(result, theory)
       == (allows(old branches, theory)
         and every stretch in quiet { theory.star.is_quiet_in(stretch) })
   }
 
-  for stretch in quiet { branches = after_quiet(branches, stretch) }
+  for stretch in quiet { branches = after_quiet(branches, stretch, edit allowed) }
   branches
 }
 
@@ -167,22 +183,24 @@ spec fn outlasts(period: Period, stretch: Span) -> Bool {
   period.fits_within(-1, stretch.start - stretch.end)
 }
 
-// Says whether a sighting is so uncertain that a whole period fits in it. It then has several
-// possible cycle numbers at one period, and each such sighting multiplies the candidates.
-pub fn Evidence.has_vague_sighting(self) -> Bool {
-  periods = @periods_to_search() else return false
-  @sightings.any(sighting => periods.shortest.is_at_most(Fraction { numerator: sighting.length() }))
-}
-
-fn after_sighting(branches: [Branch], sighting: Span) -> List<Branch> {
-  claim every theory: Explanation {
+fn after_sighting(branches: [Branch], sighting: Span, edit allowed: Budget) -> List<Branch> {
+  claim fails or every theory: Explanation {
     allows(result, theory)
       == (theory.cycles.size > 0
         and allows(branches, earlier(theory))
         and ends_in(theory, sighting))
   }
 
-  branches.flat_map(branch => branch.seen_in(sighting))
+  allowed.begin_step()
+  branches.flat_map(branch => {
+    allowed.spend(branch.work_to_split(Clue.seen(sighting)))
+    branch.seen_in(sighting)
+  })
+}
+
+// Each cycle that's tried may copy the branch, whose fixed part is about as large as 8 bounds.
+fn Branch.work_to_split(self, clue: Clue) -> i128 {
+  i128(@region.tries_for(clue)) * (8 + @cycles.size + @region.bound_count())
 }
 
 spec fn earlier(theory: Explanation) -> Explanation {
@@ -210,12 +228,16 @@ fn Branch.seen_in(self, sighting: Span) -> List<Branch> {
   parts.map(part => Branch { cycles: @cycles + [part.cycle], region: part.region })
 }
 
-fn after_quiet(branches: [Branch], stretch: Span) -> List<Branch> {
-  claim every theory: Explanation {
+fn after_quiet(branches: [Branch], stretch: Span, edit allowed: Budget) -> List<Branch> {
+  claim fails or every theory: Explanation {
     allows(result, theory) == (allows(branches, theory) and theory.star.is_quiet_in(stretch))
   }
 
-  branches.flat_map(branch => branch.quiet_in(stretch))
+  allowed.begin_step()
+  branches.flat_map(branch => {
+    allowed.spend(branch.work_to_split(Clue.quiet(stretch)))
+    branch.quiet_in(stretch)
+  })
 }
 
 fn Branch.quiet_in(self, stretch: Span) -> List<Branch> {
@@ -312,8 +334,8 @@ pub proof fn the_true_period_is_listed(evidence: Evidence, watched: [Span], trut
     every cycle: Cycle { not truth.star.dims_in(stretch, cycle.number) }
   }
 
-  claim if evidence.quiet == joined(watched) {
-    any candidate in solve(evidence) { candidate.periods.holds(truth.star.period) }
+  claim if evidence.quiet == joined(watched) and solve(evidence) returns candidates {
+    any candidate in candidates { candidate.periods.holds(truth.star.period) }
   }
 
   true_evidence_keeps_the_period(evidence, truth.star)
@@ -321,8 +343,8 @@ pub proof fn the_true_period_is_listed(evidence: Evidence, watched: [Span], trut
 
 // The same, without knowing the sightings' cycles or how the quiet stretches were joined.
 pub proof fn true_evidence_keeps_the_period(evidence: Evidence, star: Ephemeris) {
-  claim if evidence.is_true_of(star) {
-    any candidate in solve(evidence) { candidate.periods.holds(star.period) }
+  claim if evidence.is_true_of(star) and solve(evidence) returns candidates {
+    any candidate in candidates { candidate.periods.holds(star.period) }
   }
 
   if evidence.is_true_of(star) {

@@ -47,10 +47,13 @@ test "periods that are shorter than a quiet stretch aren't searched" {
     == ["{far}/1 to {far}/1 at [0, 1]"]
 }
 
-test "a sighting is vague if a period that's still possible fits in it" {
-  expect evidence(10, 60, [(0, 0), (90, 100)]).has_vague_sighting()
-  expect not evidence(11, 60, [(0, 0), (90, 100)]).has_vague_sighting()
-  expect not evidence(10, 60, [(0, 0), (90, 100)], [(20, 31)]).has_vague_sighting()
+test "it gives up if one step is too much work, or all of them together" {
+  given = evidence(30, 100, [(-1, 1), (99, 101)], [(45, 55)])
+
+  // The sighting takes three tries of size 11, and the quiet stretch one of 14 and one of 13.
+  expect solve(given, Budget { total: 60, per_step: 33 }) == solve(given)
+  expect solve(given, Budget { total: 59, per_step: 33 }) fails TooMuch {}
+  expect solve(given, Budget { total: 60, per_step: 32 }) fails TooMuch {}
 }
 
 // The model. It lists each numbering of the sightings that fits one period. In units of

@@ -1,0 +1,16 @@
+// Limits time and memory by counting work, so that every machine gives up on the same logs.
+// slow/runaway.py checks what the counts come to in seconds and bytes.
+
+pub data TooMuch {}
+
+// `total` limits the time. `per_step` limits the memory, since only a step or two is held at once.
+pub data Budget { total: Int, per_step: Int, spent: Int = 0, spent_in_step: Int = 0 }
+
+pub fn Budget.begin_step(edit self) { @spent_in_step = 0 }
+
+// Pays for work before it's done.
+pub fn Budget.spend(edit self, work: i128) {
+  if @spent + work > @total or @spent_in_step + work > @per_step { fail TooMuch {} }
+  @spent += Int(work)
+  @spent_in_step += Int(work)
+}

@@ -153,7 +153,10 @@ pub fn Forecast.agrees_throughout(self, spans: [Span], precision: Size) -> Bool 
   }
 
   runs = joined(@dimmings.map(times => times.widened(precision)))
-  spans.all(span => runs.any(run => run.start <= span.start and span.end <= run.end))
+  spans.all(span => {
+    started = runs.partition_point(run => run.start <= span.start)
+    started > 0 and span.end <= runs[started - 1].end
+  })
 }
 
 // She's never misled into discarding the true period. If the star fits her evidence as one of the

@@ -48,3 +48,19 @@ test "a dimming at the very edge of the window is predicted, and one just outsid
   expect predicted(203, 250, 5) == :may_dim([span(203, 203)])
   expect predicted(204, 250, 5) == :no_dimming
 }
+
+type Small = Int where 0 <= it <= 12
+
+test "a forecast agrees throughout some spans just if it does at each of their times" (
+  predicted: List<(Small, Small)>,
+  asked: (Small, Small),
+) {
+  // The ends are even, so that a gap between two spans holds a whole time.
+  dimmings = joined(predicted.map(((at, length)) => span(4 * at, 4 * at + 2 * (length % 4))))
+  (start, length) = (4 * asked.0, 2 * (asked.1 % 4))
+  forecast = Forecast { dimmings, may_stay_quiet: true }
+  expect forecast.agrees_throughout([span(start, start + length)], 0)
+    == List
+      .filled_by(length + 1, offset => start + offset)
+      .all(time => dimmings.any(times => times.start <= time <= times.end))
+}

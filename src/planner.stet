@@ -234,16 +234,16 @@ fn Plan.promise(self) -> F64 {
     return if @may_dim() { 1.0 } else { 0.0 }
   }
 
-  agreeing = agreement(@forecasts, @window, @precision)
+  ruled_out = @ruled_out_by_sightings()
   ruled_out_by_quiet = @forecasts.count(forecast => not forecast.may_stay_quiet)
-  var total = 0.0
+  var total = 0.0, next = 0
   for forecast in @forecasts {
     var quiet_chance = 1.0
     for times in forecast.dimmings {
       inside = times.overlap(@window) else continue
       chance = F64(inside.length() + 1) / F64(times.length() + 1)
-      samples = [inside.start, inside.start + inside.length() / 2, inside.end]
-      total += chance * F64(samples.sum(time => @forecasts.size - agreeing.count_at(time)))
+      total += chance * F64(ruled_out[next])
+      next += 1
       quiet_chance *= 1.0 - chance
     }
 
@@ -254,6 +254,25 @@ fn Plan.promise(self) -> F64 {
   }
 
   total
+}
+
+// For each dimming in the window, in the forecasts' order, adds up how many candidates a sighting
+// would rule out at its start, its middle and its end.
+fn Plan.ruled_out_by_sightings(self) -> List<Int> {
+  agreeing = agreement(@forecasts, @window, @precision)
+  dimmings = @forecasts.flat_map(forecast => forecast.dimmings_in(@window))
+
+  // With millions of them, it's many times faster to look them up in order of time.
+  var order = List.filled_by(dimmings.size, index => index)
+  order.sort_by_int(index => dimmings[index].start)
+  var ruled_out = List.filled(dimmings.size, 0)
+  for index in order {
+    times = dimmings[index]
+    samples = [times.start, times.start + times.length() / 2, times.end]
+    ruled_out[index] = samples.sum(time => @forecasts.size - agreeing.count_at(time))
+  }
+
+  ruled_out
 }
 
 // Its count at a time is how many candidates a sighting at that time would leave.

@@ -104,18 +104,31 @@ pub fn Region.split(self, clue: Clue) -> List<Part> {
 pub fn Region.may_be_quiet(self, span: Span) -> Bool {
   claim result == any star: Ephemeris { @holds(star) and star.is_quiet_in(span) }
 
-  parts = @split(Clue.quiet(span))
+  clue = Clue.quiet(span)
   prove every star: Ephemeris {
     if @holds(star) {
-      star.is_quiet_in(span) == any part in parts { part.region.holds(star) }
+      star.is_quiet_in(span) == any cycle: Cycle { clue.is_met(star, cycle.number) }
     }
   } by {
     quiet_is_a_clue(star, span)
   }
 
-  if parts.is_empty() { return false }
-  proof has_a_star(parts[0].region)
-  true
+  // One part is enough, and a distant span could split the region into millions.
+  (first, last) = @cycles_for(clue)
+  for cycle in first..last + 1 {
+    invariant every star: Ephemeris {
+      every tried: Cycle {
+        if tried.number < cycle and @holds(star) { not clue.is_met(star, tried.number) }
+      }
+    }
+
+    if @narrowed(clue, cycle) is some(part) {
+      proof has_a_star(part)
+      return true
+    }
+  }
+
+  false
 }
 
 // Returns the first and last cycle that's worth trying for the clue. No other can meet it.

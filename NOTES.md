@@ -16,6 +16,9 @@ None.
 7. In no zone is a range of two clock times taken for one time.
 8. A list that's printed is whole. Giving up never looks like a shorter list, or like "No period
    fits".
+9. A window is only called the best if all of my upcoming windows were compared.
+10. On a log of up to 1,000 lines, no run takes much over a minute or 1 GB. Whether it gives up
+    doesn't depend on the machine.
 
 ## Other rules
 - A dimming is one instant, its middle. A stretch in which she saw nothing only rules out a period

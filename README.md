@@ -59,7 +59,9 @@ program knows nothing of daylight, the weather or when the star is up.
 
 ## Limits
 Up to 100,000 candidates are listed. If more fit, or finding them is too much work, it prints no
-list and exits with 3. Check your years, raise the shortest period or tighten the uncertainties.
+list and exits with 3. Check your years, raise the shortest period or tighten the uncertainties. If
+only choosing a window is too much work, you get the whole list, a line that says so, and exit code
+0. Raise the shortest period, or offer fewer windows.
 
 ## What's proved
 These hold whenever the program gets as far as an answer, for every period and starting time that is

@@ -8,9 +8,9 @@ pub data Budget { total: Int, per_step: Int, spent: Int = 0, spent_in_step: Int 
 
 pub fn Budget.begin_step(edit self) { @spent_in_step = 0 }
 
-// Pays for work before it's done.
-pub fn Budget.spend(edit self, work: i128) {
-  if @spent + work > @total or @spent_in_step + work > @per_step { fail TooMuch {} }
-  @spent += Int(work)
+// Pays for work before it's done. More passes over it take more time, but no more memory.
+pub fn Budget.spend(edit self, work: i128, passes: Int = 1) {
+  if @spent + work * passes > @total or @spent_in_step + work > @per_step { fail TooMuch {} }
+  @spent += Int(work * passes)
   @spent_in_step += Int(work)
 }

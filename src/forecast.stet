@@ -58,6 +58,20 @@ pub fn Forecast.new(candidate: Candidate, window: Span, precision: Size) -> Fore
   Forecast { dimmings: joined(dimmings), may_stay_quiet }
 }
 
+// Keeping and sorting a cycle's times costs about as much as reading 8 bounds. A region costs
+// something even if it has no cycle to try, so one more is counted.
+pub fn work_to_forecast(candidate: Candidate, window: Span, precision: Size) -> i128 {
+  clue = Clue.seen(window.widened(precision))
+  var work: i128 = 0
+  for region in candidate.regions {
+    (first, last) = region.cycles_for(clue)
+    tries = last - first + 1
+    work += i128(tries + 1) * (8 + region.work_to_time(first))
+  }
+
+  work
+}
+
 fn dimmings_that_reach(candidate: Candidate, reach: Span) -> List<Span> {
   claim every region in candidate.regions { lists_dimmings(result, region, reach) }
 

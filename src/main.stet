@@ -67,7 +67,7 @@ fn main() -> u8 {
     last logbook.parse returned log and schedule == log.schedule and identical(local_zone, log.zone)
   }
 
-  claim before planner.choose(compared, offered, _) {
+  claim before planner.choose(compared, offered, _, _) {
     (last solver.solve returned found and compared == found)
       and (last Schedule.upcoming returned windows and offered == windows)
   }

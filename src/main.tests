@@ -244,6 +244,23 @@ test "gives up if there are too many possibilities, and prints no list" with sce
   })
 }
 
+test "prints the list alone if there's too much to compare" with scenarios {
+  with_tool(() => {
+    expected = """
+      1 candidate fits 1 sighting and 0 quiet stretches.
+
+      #  Period in days           Exactly           Cycle of each sighting
+      1  0.0000000 to 10.0000000  1/86400000 to 10  0
+
+
+      """
+    too_much = "There's too much to compare to pick a window. "
+      + "Raise the shortest period, or offer fewer windows.\n"
+    expect run_command("-", input: "zone UTC\nperiod 1ms to 10d\nseen 2025-01-12 22:44 +- 0s")
+      == CommandResult { stdout: expected + too_much }
+  })
+}
+
 fn refusal(message: Str) -> CommandResult {
   CommandResult { exit_code: 2, stderr: "eclipses: {message}\n" }
 }

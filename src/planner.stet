@@ -2,19 +2,26 @@
 // with one timed somewhere in it, and each such outcome leaves some of the candidates standing.
 part proofs/planner
 
+import ./budget { Budget, TooMuch }
 import ./coverage { Coverage }
 import ./forecast {
   Forecast, agrees_if_it_may_be_seen, may_be_quiet, may_be_seen, some_outcome_agrees,
+  work_to_forecast,
 }
 import ./solver { Candidate }
 import ./span { Span, joined }
+
+const planning_budget = Budget { total: 3_000_000_000, per_step: 50_000_000 }
+
+// A window that ties for the lowest count can take this many times as long again.
+const passes_for_a_tie = 5
 
 // `most_left` is how many candidates the unluckiest outcome leaves, if her timing is uncertain by
 // `precision`. There's a forecast for each candidate.
 pub data Plan { window: Span, precision: Size, most_left: Int, forecasts: List<Forecast> }
 
 // `may_narrow` is for when no window tells the candidates apart, but she could time a dimming.
-pub type Choice = best(Plan) | may_narrow(Plan) | stay_in
+pub type Choice = best(Plan) | may_narrow(Plan) | stay_in | too_much_work
 
 // Each forecast is for the candidate in the same place, and no outcome leaves more than
 // `most_left`.
@@ -75,29 +82,43 @@ pub fn usual_precision(sightings: [Span]) -> Size {
   sightings.map(sighting => sighting.length() / 2).sorted()[sightings.size / 2]
 }
 
-pub fn choose(candidates: [Candidate], windows: [Span], precision: Size) -> Choice {
+pub fn choose(
+  candidates: [Candidate],
+  windows: [Span],
+  precision: Size,
+  limits: Budget = planning_budget,
+) -> Choice {
   claim if result is :best(plan) | :may_narrow(plan) {
     windows.has(plan.window) and plan.precision == precision and plan.is_safe_for(candidates)
   }
 
-  claim match best_plan(candidates, windows, precision) {
-    some(best) => result is :best(plan) and plan == best
-    none => result is not :best(_)
+  // A window is only called the best if the comparison of them all was finished.
+  claim (result is :too_much_work) == (best_plan(candidates, windows, precision, limits) fails _)
+  claim if best_plan(candidates, windows, precision, limits) returns compared {
+    match compared {
+      some(best) => result is :best(plan) and plan == best
+      none => result is :may_narrow(_) | :stay_in
+    }
   }
 
   claim if result is :may_narrow(plan) { plan.has_dimming() }
 
   // She's never left without a window while a candidate may dim in one.
   claim every window in windows {
-    if result is not :best(_) and Plan(candidates, window, precision).has_dimming() {
+    if (result is :may_narrow(_) | :stay_in) and Plan(candidates, window, precision).has_dimming() {
       result is :may_narrow(plan)
         and (plan.window.start < window.start
           or (plan.window.start == window.start and plan.window.end >= window.end))
     }
   }
 
-  if best_plan(candidates, windows, precision) is some(plan) { return :best(plan) }
+  best = best_plan(candidates, windows, precision, limits) catch TooMuch(_) {
+    return :too_much_work
+  }
 
+  if best is some(plan) { return :best(plan) }
+
+  // Every window tied, so this costs a small part of what has just been paid for.
   for window in windows.sorted_by(each => (each.start, -each.end)) {
     plan = Plan(candidates, window, precision)
     if plan.may_dim() { return :may_narrow(plan) }
@@ -108,37 +129,47 @@ pub fn choose(candidates: [Candidate], windows: [Span], precision: Size) -> Choi
 
 // Returns none if no window might rule out a candidate. If there's just one candidate, this picks
 // the first window in which it may dim.
-fn best_plan(candidates: [Candidate], windows: [Span], precision: Size) -> Plan? {
-  claim if result is some(plan) {
+fn best_plan(candidates: [Candidate], windows: [Span], precision: Size, limits: Budget) -> Plan? {
+  claim if succeeds and result is some(plan) {
     windows.has(plan.window) and every other in windows {
       plan.most_left <= Plan(candidates, other, precision).most_left
     }
   }
 
-  claim if result is some(plan) { plan.precision == precision and plan.is_safe_for(candidates) }
+  claim if succeeds and result is some(plan) {
+    plan.precision == precision and plan.is_safe_for(candidates)
+  }
 
   // If any window is counted as sure to rule out a candidate, one is chosen.
-  claim if result is none {
+  claim if succeeds and result is none {
     every window in windows {
       Plan(candidates, window, precision).most_left == candidates.size
     }
   }
 
   // She's never told to stay in when something that she could see would rule out a candidate.
-  claim if result is none {
+  claim if succeeds and result is none {
     every window in windows { Plan(candidates, window, precision).tells_nothing() }
   }
 
   // If any windows would settle it, the soonest of them is chosen.
   claim every window in windows {
-    if Plan(candidates, window, precision).settles_it() {
+    if succeeds and Plan(candidates, window, precision).settles_it() {
       result is some(plan) and plan.settles_it() and plan.window.start <= window.start
     }
   }
 
+  var allowed = limits
+  for window in windows { pay_for(candidates, window, precision, 1, edit allowed) }
+
   // Only the counts are kept, since every window's forecasts would take a lot of memory.
   counts = windows.map(window => Plan(candidates, window, precision).most_left)
   fewest = try counts.min()
+  for index, window in windows {
+    if counts[index] == fewest {
+      pay_for(candidates, window, precision, passes_for_a_tie, edit allowed)
+    }
+  }
 
   var best: Plan? = none, best_promise = 0.0
   for index, window in windows {
@@ -171,6 +202,19 @@ fn best_plan(candidates: [Candidate], windows: [Span], precision: Size) -> Plan?
   }
 
   best
+}
+
+fn pay_for(
+  candidates: [Candidate],
+  window: Span,
+  precision: Size,
+  passes: Int,
+  edit allowed: Budget,
+) {
+  allowed.begin_step()
+  for candidate in candidates {
+    allowed.spend(work_to_forecast(candidate, window, precision), passes)
+  }
 }
 
 fn Plan.new(candidates: [Candidate], window: Span, precision: Size) -> Plan {

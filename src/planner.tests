@@ -14,7 +14,7 @@ fn aliases(shortest: Int) -> List<Candidate> {
 }
 
 fn choice(candidates: [Candidate], windows: [Span], precision: Size = 1) -> (Span, Int)? {
-  plan = try best_plan(candidates, windows, precision)
+  plan = try best_plan(candidates, windows, precision, planning_budget)
   (plan.window, plan.most_left)
 }
 
@@ -248,4 +248,28 @@ test "a dimming that's less than 1 before the window needn't be rounded into it"
 
 test "a cycle that's still to come may be earlier than a vague sighting's" {
   expect_model_agrees([(0, 6), (72, 54)], [(23, 8), (14, 8)], [], 2)
+}
+
+type Work = Int where 0 <= it <= 100
+
+test "with too little to spend it gives up, and never makes another choice" (
+  starts: Windows,
+  precision: Digit,
+  per_step: Work,
+) {
+  candidates = aliases(190)
+  windows = starts.map(((start, length)) => span(10 * start, 10 * (start + 1 + length)))
+  full = choose(candidates, windows, precision)
+  for total in 0..2000 by 25 {
+    limited = choose(candidates, windows, precision, Budget { total, per_step })
+    expect limited == full or limited is :too_much_work
+  }
+}
+
+test "every window is paid for, and a tie costs more" {
+  // A region of four bounds costs 12, and 12 more for the one cycle that's tried in each window.
+  windows = [span(1150, 1250), span(1750, 1850)]
+  expect choose(aliases(590), windows, 1, Budget { total: 288, per_step: 24 }) is :best(_)
+  expect choose(aliases(590), windows, 1, Budget { total: 287, per_step: 24 }) is :too_much_work
+  expect choose(aliases(590), windows, 1, Budget { total: 288, per_step: 23 }) is :too_much_work
 }

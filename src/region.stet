@@ -146,12 +146,6 @@ pub fn Region.cycles_for(self, clue: Clue) -> (Int, Int) {
   (ceiling.cycle + fewest, floor.cycle + most + clue.back)
 }
 
-// Returns how many cycles `split` tries, each of which may become a part.
-pub fn Region.tries_for(self, clue: Clue) -> Int {
-  (first, last) = @cycles_for(clue)
-  last - first + 1
-}
-
 // Trying a cycle reads each bound, and may copy it.
 pub fn Region.bound_count(self) -> Int { @floors.size + @ceilings.size }
 
@@ -197,6 +191,13 @@ pub fn Region.times_of(self, cycle: Int, limits: Span) -> Span? {
   start = @earliest(cycle, limits.start)
   end = @latest(cycle, limits.end)
   if start <= end { Span { start: Int(start), end: Int(end) } } else { none }
+}
+
+// Returns the most bounds, and pairs of them, that `times_of` reads for a cycle from `first` on.
+pub fn Region.work_to_time(self, first: Int) -> Int {
+  @bound_count()
+    + @floors.count(floor => floor.cycle > first) * @floors.size
+    + @ceilings.count(ceiling => ceiling.cycle > first) * @ceilings.size
 }
 
 fn Region.earliest(self, cycle: Int, limit: Int) -> i128 {

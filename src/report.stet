@@ -86,6 +86,8 @@ pub fn advice(
       + "Another timing may still narrow them: {stretch_text(plan.window, local_zone)}\n\n"
       + predictions(plan, local_zone)
     :stay_in => no_best
+    :too_much_work => "There's too much to compare to pick a window. "
+      + "Raise the shortest period, or offer fewer windows.\n"
   }
 }
 

@@ -200,7 +200,8 @@ fn after_sighting(branches: [Branch], sighting: Span, edit allowed: Budget) -> L
 
 // Each cycle that's tried may copy the branch, whose fixed part is about as large as 8 bounds.
 fn Branch.work_to_split(self, clue: Clue) -> i128 {
-  i128(@region.tries_for(clue)) * (8 + @cycles.size + @region.bound_count())
+  (first, last) = @region.cycles_for(clue)
+  i128(last - first + 1) * (8 + @cycles.size + @region.bound_count())
 }
 
 spec fn earlier(theory: Explanation) -> Explanation {

@@ -39,8 +39,8 @@ None.
 - Forecasts are rounded outward to the millisecond before a window's candidates are counted.
 - If no window is sure to rule out a candidate, one is picked if any might, however slim the chance.
   It's the one that's estimated to rule out most, by a sighting or by seeing nothing.
-- If no window might rule one out, she's told so, and is offered the soonest in which any may dim, if
-  there is one. Of two that start together, it's the longer.
+- If no window might rule one out, she's told so, and is offered the soonest in which any may dim,
+  if there is one. Of two that start together, it's the longer.
 - With one candidate, the soonest window in which it may dim is picked.
 - A window that has begun is cut to start now. One that's over is ignored. The clock is read to the
   second, and the chosen window is printed exactly, with seconds if it has any.

@@ -47,8 +47,8 @@ The `zone` line comes first, and the rest may be in any order. `#` starts a comm
 | `window 2027-02-01 19:00 to 2027-02-02 06:00` | Another time when you can watch. |
 
 With no `nightly` or `window` line, it takes 20:00 to 04:00 each night. A time may have seconds, and
-an offset such as `Z` or `+01:00`. One that's behind UTC looks like a range, so in every zone it needs
-a `T`, as in `2026-03-04T01:00-02:00`, or a zone's name, as in
+an offset such as `Z` or `+01:00`. One that's behind UTC looks like a range, so in every zone it
+needs a `T`, as in `2026-03-04T01:00-02:00`, or a zone's name, as in
 `2026-03-04 01:00-02:00[America/Noronha]`. A length looks like `90s`, `1h30m` or `2.5d`. Times and
 lengths have to be whole milliseconds, except that a `period` line takes days with up to seven
 decimal places, as they're printed: `period 2.8672658d to 2.8673581d`.
@@ -63,10 +63,29 @@ list and exits with 3. Check your years, raise the shortest period or tighten th
 only choosing a window is too much work, you get the whole list, a line that says so, and exit code
 0. Raise the shortest period, or offer fewer windows.
 
+Work is counted and not timed, so the limits are the same on every machine.
+
+| Job | One step | Most units in a step | Most units in all |
+|-|-|-|-|
+| Finding the candidates | A sighting or a quiet stretch | 16 million | 2 billion |
+| Choosing a window | A window | 50 million | 3 billion |
+
+A step tries each cycle that could fall there, for each possibility that's still open. A try costs 8
+units, and one for each end of a sighting or quiet stretch that has narrowed that possibility. In
+the search, it also costs one for each sighting so far. A window costs an extra try for each
+possibility, and more if a very vague sighting reaches it. One that ties for the lowest count is
+added to the total five more times.
+
+Two sightings two years apart, with periods from an hour up, give 15,000 candidates in under a
+second. From 10 minutes up, they give 93,000, and 30 nights then take 1 billion units and about 7
+seconds. On the same machine, the dearest logs that were tried took under 25 seconds and 850 MB.
+Sightings are taken in order of time, so a long gap between the first two can be too much work even
+if later ones would leave few candidates.
+
 ## What's proved
 These hold whenever the program gets as far as an answer, for every period and starting time that is
-a fraction. They stop short of the text that's printed. Overflow is checked at run time, and nothing
-limits time or memory.
+a fraction. They stop short of the text that's printed. Overflow is checked at run time. When it
+gives up, and the time and memory that it takes, are only tested.
 
 **The log**
 - If a log is accepted, each of its lines was read, and what the line says is in the evidence or
@@ -83,7 +102,8 @@ good log, and naming the right line of a bad one.
   listed cycle number, and has no dimming inside a quiet stretch. One starting time does all of that
   at once.
 - Every period that fits in that way is in a candidate with those cycle numbers.
-- The candidates are in order of their shortest periods.
+- The candidates are in order of their shortest periods, and there are at most 100,000.
+- If the search gives up, the exit code is 3, and neither a list nor "No period fits" is written.
 
 **The predictions,** if the star fits your log at a candidate's cycle numbers and periods
 - "No dimming" for that candidate means that it won't dim in the window, even at either end.
@@ -93,7 +113,7 @@ good log, and naming the right line of a bad one.
 
 That the predictions are no vaguer than they need be is only tested.
 
-**The window**
+**The window,** unless choosing is too much work, in which case none is named
 - The windows on offer are what's still to come of those that you listed, and of the next nights.
   None of them is left out.
 - A night starts and ends when your clock shows your nightly hours. That leaves out a time that the
@@ -107,8 +127,8 @@ That the predictions are no vaguer than they need be is only tested.
 - If none is chosen, then in each window the candidates agree on whether you may see nothing, and a
   timing that's predicted for one is within the stated uncertainty of a prediction for each other.
 - Of the windows that have a count of one and a predicted dimming, the soonest is chosen.
-- If none is chosen as the best, you're offered the soonest that has a predicted dimming, if any has.
-  Of two that start together, it's the longer.
+- If none is chosen as the best, you're offered the soonest that has a predicted dimming, if any
+  has. Of two that start together, it's the longer.
 
 A count comes from the predicted times, so that it's no higher than it need be is only tested. Those
 times are rounded outward, so it may include a candidate that misses by less than a millisecond.
@@ -122,3 +142,5 @@ times are rounded outward, so it may include a candidate that misses by less tha
 - The usual uncertainty, other ties between windows, and which has the best chance when none is sure
   to help, on examples.
 - Printing, on examples and by reading the output back for a simulated star and generated windows.
+- The limits, on logs on either side of them in test/limits.sh. slow/runaway.py, which is run by
+  hand, scales up 32 kinds of log until the program gives up, and checks each run's time and memory.

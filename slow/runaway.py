@@ -54,6 +54,11 @@ def alike(seconds, vague):
     return period(seconds, seconds) + seen(0) * (vague + 2) + seen(seconds, seconds) * vague
 
 
+def long_numbers(count):
+    """Nearly 100,000 candidates, each with that many cycle numbers of 10 digits."""
+    return period(25.3, 25.301) + ["seen 0001-01-01 00:00 +- 0s"] + seen(0) * count
+
+
 def drawn(seed, scale):
     """A star's true log, of a random shape."""
     draw = random.Random(seed)
@@ -77,6 +82,7 @@ KINDS = {
     "vague": lambda n: (period(864_000 / n) + series(12, 4_954_670, lambda i: 3600), 30),
     "long-rows": lambda n: (period(50_000 / n) + series(998, 50_000), 0),
     "long-list": lambda n: (period(500_000 / n) + series(100, 500_000) + windows(3, 200), 0),
+    "long-numbers": lambda n: (long_numbers(min(n, 990)) + windows(2, 1000), 0),
     "many-bounds": lambda n: (
         period(50_000 / n) + series(998, 50_000, lambda i: 1 + (i - 500) ** 2 / 80_000), 30),
     "many-looks": lambda n: (period(864_000 / n) + seen(0, 10) + looks(997, 600), 30),
@@ -92,7 +98,7 @@ KINDS = {
     "slow-alike": lambda n: (alike(86_400, 10), n),
     "never-dims": lambda n: (alike(86_400, 10) + ["nightly 01:00 to 02:00"], n),
     "vague-future": lambda n: (
-        period(1e8, 1e8) + series(998, 0.001, lambda i: 4e7 - i) + ["nightly 01:00 to 02:00"],
+        period(1e8, 1e8) + series(997, 0.001, lambda i: 4e7 - i) + ["nightly 01:00 to 02:00"],
         30 * n),
     **{f"drawn-{seed}": lambda n, seed=seed: drawn(seed, n) for seed in range(12)},
 }
@@ -140,7 +146,7 @@ def check(program, kind):
             break
 
     seconds, mb = max(each[1] for each in runs), max(each[2] for each in runs)
-    print(f"{kind}: answered up to scale {answered}, at most {seconds:.0f} s and {mb} MB", flush=True)
+    print(f"{kind}: answered to scale {answered}, at most {seconds:.0f} s and {mb} MB", flush=True)
 
 
 for name in sys.argv[2:] or KINDS:

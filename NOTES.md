@@ -1,7 +1,8 @@
 # Notes
 
 ## Open questions
-None.
+- **Should `--now` need the `T` too?** The rule for offsets behind UTC is taken to be about the log.
+  `--now` refuses `04:30-05:00` for its lack of seconds, but takes `2027-01-07 04:30:00-05:00`.
 
 ## Rules that must always hold
 1. Every period in a candidate puts each of my sightings within its uncertainty, at the whole cycle

@@ -1,8 +1,7 @@
 # Notes
 
 ## Open questions
-- **Should `--now` need the `T` too?** The rule for offsets behind UTC is taken to be about the log.
-  `--now` refuses `04:30-05:00` for its lack of seconds, but takes `2027-01-07 04:30:00-05:00`.
+None.
 
 ## Rules that must always hold
 1. Every period in a candidate puts each of my sightings within its uncertainty, at the whole cycle
@@ -12,7 +11,7 @@
 4. No candidate has a period that is outside my range, or that needs a dimming while I was watching
    and saw nothing.
 5. The window that I'm sent to is still to come, I can watch in it, and none of my other windows is
-   sure to leave fewer candidates.
+   sure to leave fewer candidates. Near misses that are listed count as candidates here.
 6. A line of my log is never skipped or guessed at. If it can't be read, I'm told which one.
 7. In no zone is a range of two clock times taken for one time.
 8. A list that's printed is whole. Giving up never looks like a shorter list, or like "No period
@@ -20,6 +19,11 @@
 9. A window is only called the best if all of my upcoming windows were compared.
 10. On a log of up to 1,000 lines, no run takes much over a minute or 1 GB. Whether it gives up
     doesn't depend on the machine.
+11. When near misses are counted, and my only wrong line is one that may be deleted, the true period
+    is in a candidate or a near miss.
+12. A near miss fits every line but the one that it names. It's never listed among the candidates,
+    which still fit every line.
+13. Giving up never looks like fewer near misses, or none.
 
 ## Other rules
 - A dimming is one instant, its middle. A stretch in which she saw nothing only rules out a period
@@ -57,3 +61,11 @@
 - A name in brackets only stands in for the `T` if a `zone` line would take it. The time still comes
   from the offset, which isn't checked against that zone.
 - If the clocks skip or repeat an end of her nightly hours, that night gets the shorter reading.
+- The rule about offsets and ranges is for the log. `--now` takes `2027-01-07 04:30:00-05:00`.
+- A near miss is listed with all of its periods, even those that a candidate has too. It's left out
+  if the candidates have them all between them, at whatever cycle numbers.
+- Near misses are in order of line, and then as that shorter log would list them. The same periods
+  may be listed for several lines, and each row counts as a possibility.
+- `Off by` is measured from the time that she wrote, without its uncertainty. Which dimming is
+  nearest is decided exactly, before any rounding, and a tie is `late`.
+- The uncertainty of a new timing comes from the whole log, even for a near miss.

@@ -6,12 +6,18 @@ import tzdata
 import zone { Zone }
 import ./ephemeris { Cycle, Ephemeris }
 import ./fraction { Fraction, Periods }
+import ./observation { Observation, evidence_from }
 import ./schedule { Hours, Schedule }
 import ./solver { Evidence, solve, true_evidence_keeps_the_period }
-import ./span { Span, covers, joined }
+import ./span { Span, covers }
 
-// The sightings are in order of time, with the more precise first if two tie.
-pub data Logbook { zone: Zone, evidence: Evidence, schedule: Schedule }
+// `evidence` is made from `observations`, which are in the log's order.
+pub data Logbook {
+  zone: Zone,
+  observations: List<Observation>,
+  evidence: Evidence,
+  schedule: Schedule,
+}
 
 // `line` is none if the mistake is a line that's missing.
 pub data Mistake { line: Int?, problem: Problem }
@@ -43,8 +49,7 @@ pub table Problem | message: Str {
 data Draft {
   zone: Zone? = none,
   periods: Periods? = none,
-  sightings: List<Span> = [],
-  quiet: List<Span> = [],
+  observations: List<Observation> = [],
   schedule: Schedule = Schedule {},
 }
 
@@ -69,7 +74,7 @@ pub fn parse(text: Str, now: Int) -> Logbook {
     invariant draft.omits_nothing(lines[..index], now)
     invariant draft.invents_nothing(lines[..index], now)
 
-    draft.add(parse_line(line, draft.zone, now)) catch problem {
+    draft.add(parse_line(line, draft.zone, now), index + 1) catch problem {
       fail Mistake { line: index + 1, problem }
     }
 
@@ -82,13 +87,14 @@ pub fn parse(text: Str, now: Int) -> Logbook {
 
   local_zone = draft.zone else fail Mistake { line: none, problem: :no_zone }
   periods = draft.periods else fail Mistake { line: none, problem: :no_period }
-  sightings = draft.sightings.sorted_by(sighting => (sighting.start + sighting.end, sighting.end))
-  if sightings.is_empty() { fail Mistake { line: none, problem: :no_sighting } }
-  Logbook {
-    zone: local_zone,
-    evidence: Evidence { periods, sightings, quiet: joined(draft.quiet) },
-    schedule: draft.schedule,
-  }
+  evidence = evidence_from(periods, draft.observations)
+    else fail Mistake { line: none, problem: :no_sighting }
+  Logbook { zone: local_zone, observations: draft.observations, evidence, schedule: draft.schedule }
+}
+
+// Returns the evidence of the log with that line deleted, or none if it's her only sighting.
+pub fn Logbook.without(self, line: Int) -> Evidence? {
+  evidence_from(@evidence.periods, @observations.filter(each => each.line != line))
 }
 
 spec fn Logbook.omits_nothing(self, lines: [Str], now: Int) -> Bool {
@@ -134,13 +140,13 @@ fn entry_of(line: Str, local_zone: Zone?, now: Int) -> Entry? {
 
 fn lines_of(text: Str) -> List<Str> { text.trim_prefix("\u{feff}").lines() }
 
-fn Draft.add(edit self, take entry: Entry) {
+fn Draft.add(edit self, take entry: Entry, line: Int) {
   match entry {
     :blank => {}
     :zone(named) => set_once(edit @zone, named)
     :period(periods) => set_once(edit @periods, periods)
-    :seen(sighting) => @sightings.push(sighting)
-    :quiet(stretch) => @quiet.push(stretch)
+    :seen(span) => @observations.push(Observation { line, is_sighting: true, span })
+    :quiet(span) => @observations.push(Observation { line, is_sighting: false, span })
     :nightly(hours) => set_once(edit @schedule.nightly, hours)
     :window(stretch) => @schedule.windows.push(stretch)
   }

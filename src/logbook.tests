@@ -1,4 +1,5 @@
 import unicode
+import ./span { joined }
 
 const minute = 60_000
 const day = 86_400_000
@@ -306,6 +307,28 @@ test "each line reaches the solver unchanged, in any order and style" (
   expect in_order(log.schedule.windows) == in_order(spans_of(lines, :window))
   expect log.schedule.nightly?.start == time.TimeOfDay.of(21, 0, 0)
   expect log.schedule.nightly?.end == time.TimeOfDay.of(2, 30, 0)
+}
+
+test "leaving out a line gives the evidence of the log with that line deleted" (
+  first: Line,
+  others: List<Line>,
+  places: (u8, u8),
+) {
+  texts = written([Line { ..first, kind: :seen }] + others, places)
+  log = read(texts.join("\n"))
+  var numbers = List<Int>()
+  for index, text in texts {
+    if text.words().first() is not some("seen" | "quiet") { continue }
+    numbers.push(index + 1)
+    shorter = (texts[..index] + texts[index + 1..]).join("\n")
+    if log.without(index + 1) is some(evidence) {
+      expect read(shorter).evidence == evidence
+    } else {
+      expect read(shorter) fails Mistake { line: none, problem: :no_sighting }
+    }
+  }
+
+  expect log.observations.map(each => each.line) == numbers
 }
 
 test "a line that has lost or gained a word is named, wherever it is" (

@@ -6,8 +6,8 @@ spec fn Draft.has(self, entry: Entry) -> Bool {
     :blank => true
     :zone(named) => @zone is some(known) and identical(known, named)
     :period(periods) => @periods == periods
-    :seen(sighting) => @sightings.has(sighting)
-    :quiet(stretch) => @quiet.has(stretch)
+    :seen(span) => any each in @observations { each.is_sighting and each.span == span }
+    :quiet(span) => any each in @observations { not each.is_sighting and each.span == span }
     :nightly(hours) => @schedule.nightly == hours
     :window(stretch) => @schedule.windows.has(stretch)
   }

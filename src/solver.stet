@@ -45,53 +45,71 @@ spec fn has_sightings(theory: Explanation, sightings: [Span]) -> Bool {
     and every i in 0..sightings.size { theory.star.dims_in(sightings[i], theory.cycles[i]) }
 }
 
+// What it means to be the evidence's candidates, in any order.
+pub spec fn Evidence.is_solved_by(self, candidates: [Candidate]) -> Bool {
+  (every candidate in candidates { @has_candidate(candidate) }) and @is_all_listed_in(candidates)
+}
+
+pub spec fn Evidence.has_candidate(self, candidate: Candidate) -> Bool {
+  @is_fitted_throughout(candidate) and @has_regions_of(candidate)
+}
+
+// Each of the candidate's periods fits, at its cycle numbers.
+pub spec fn Evidence.is_fitted_throughout(self, candidate: Candidate) -> Bool {
+  every period: Period {
+    if candidate.periods.holds(period) {
+      any star: Ephemeris {
+        star.period == period and @is_fitted_by(Explanation { star, cycles: candidate.cycles })
+      }
+    }
+  }
+}
+
+// The candidate's regions hold every star that fits at its cycle numbers and periods, and no other.
+pub spec fn Evidence.has_regions_of(self, candidate: Candidate) -> Bool {
+  every star: Ephemeris { candidate.holds(star) == @is_fitted_as(candidate, star) }
+}
+
+// Whatever fits is listed, with its cycle numbers.
+pub spec fn Evidence.is_all_listed_in(self, candidates: [Candidate]) -> Bool {
+  every theory: Explanation {
+    if @is_fitted_by(theory) and theory.cycles[0] == 0 {
+      any candidate in candidates { lists(candidate, theory.cycles, theory.star.period) }
+    }
+  }
+}
+
 // Returns the candidates, with the shortest period first. It fails with TooMuch if there are too
 // many, or if finding them is too much work.
 pub fn solve(evidence: Evidence, limits: Budget = search_budget) -> List<Candidate> {
-  // Each period of each candidate fits, at the candidate's cycle numbers.
-  claim if succeeds {
-    every candidate in result {
-      every period: Period {
-        if candidate.periods.holds(period) {
-          any star: Ephemeris {
-            star.period == period
-              and evidence.is_fitted_by(Explanation { star, cycles: candidate.cycles })
-          }
-        }
-      }
-    }
-  }
-
-  // Whatever fits is listed, with its cycle numbers.
-  claim every theory: Explanation {
-    if succeeds and evidence.is_fitted_by(theory) and theory.cycles[0] == 0 {
-      any candidate in result { lists(candidate, theory.cycles, theory.star.period) }
-    }
-  }
-
-  // A candidate's regions hold every star that fits at its cycle numbers and periods, and no other.
-  claim if succeeds {
-    every candidate in result {
-      every star: Ephemeris {
-        candidate.holds(star) == evidence.is_fitted_as(candidate, star)
-      }
-    }
-  }
-
+  claim if succeeds { evidence.is_solved_by(result) }
   claim if succeeds {
     result.sorted((a, b) => a.periods.shortest.is_below(b.periods.shortest))
   }
 
   claim if succeeds { result.size <= 100_000 }
 
-  branches = search(evidence, limits)
-  spec found = branches
-  var candidates = gathered(branches)
+  var allowed = limits
+  var candidates = find_candidates(evidence, edit allowed)
   if candidates.size > most_candidates { fail TooMuch {} }
+  sort_by_period(edit candidates)
+  candidates
+}
+
+// Returns the candidates in order of their cycle numbers, however many there are.
+pub fn find_candidates(evidence: Evidence, edit allowed: Budget) -> List<Candidate> {
+  claim if succeeds { evidence.is_solved_by(result) }
+
+  branches = search(evidence, edit allowed)
+  spec found = branches
+  candidates = gathered(branches)
   proof every_period_fits(evidence, found, candidates)
   proof regions_are_exact(evidence, found, candidates)
-  candidates.sort_with((a, b) => a.periods.shortest.is_below(b.periods.shortest))
   candidates
+}
+
+pub fn sort_by_period(edit candidates: List<Candidate>) {
+  candidates.sort_with((a, b) => a.periods.shortest.is_below(b.periods.shortest))
 }
 
 spec fn lists(candidate: Candidate, cycles: [Int], period: Period) -> Bool {
@@ -104,7 +122,7 @@ spec fn allows(branches: [Branch], theory: Explanation) -> Bool {
   }
 }
 
-fn search(evidence: Evidence, limits: Budget) -> List<Branch> {
+fn search(evidence: Evidence, edit allowed: Budget) -> List<Branch> {
   claim fails or every theory: Explanation {
     allows(result, theory) == (evidence.is_fitted_by(theory) and theory.cycles[0] == 0)
   }
@@ -118,7 +136,6 @@ fn search(evidence: Evidence, limits: Budget) -> List<Branch> {
   }
 
   periods = evidence.periods_to_search() else return []
-  var allowed = limits
   branches = with_sightings(periods, evidence.sightings, edit allowed)
   without_quiet(branches, evidence.quiet, edit allowed)
 }

@@ -56,6 +56,14 @@ test "it gives up if one step is too much work, or all of them together" {
   expect solve(given, Budget { total: 60, per_step: 32 }) fails TooMuch {}
 }
 
+test "several searches can share one budget" {
+  given = evidence(30, 100, [(-1, 1), (99, 101)], [(45, 55)])
+  var allowed = Budget { total: 179, per_step: 33 }
+  expect find_candidates(given, edit allowed).size == 2
+  expect find_candidates(given, edit allowed).size == 2
+  expect find_candidates(given, edit allowed) fails TooMuch {}
+}
+
 // The model. It lists each numbering of the sightings that fits one period. In units of
 // 1/denominator, every boundary is a whole number, so it's enough to try each whole epoch.
 fn numberings(given: Evidence, numerator: Int, denominator: Int) -> Set<List<Int>> {

@@ -7,7 +7,7 @@ import ./fraction { Fraction, Period, Periods }
 import ./region { Clue, Region, has_a_star, has_epoch, quiet_is_a_clue }
 import ./span { Span, covers, joined }
 
-const most_candidates = 100_000
+pub const most_candidates = 100_000
 const search_budget = Budget { total: 2_000_000_000, per_step: 16_000_000 }
 
 // Each sighting's span holds a dimming. No dimming is strictly inside a quiet span, so those that

@@ -11,6 +11,18 @@ pub fn Fraction.is_at_most(self, other: Fraction) -> Bool {
 
 pub fn Fraction.is_below(self, other: Fraction) -> Bool { not other.is_at_most(self) }
 
+// A fraction whose numerator may not fit in an Int. `part` is at least 0, and below 1.
+pub data Mixed { whole: i128, part: Fraction }
+
+pub fn Mixed.new(numerator: i128, denominator: Positive = 1) -> Mixed {
+  part = Fraction { numerator: Int(numerator.floor_mod(denominator)), denominator }
+  Mixed { whole: numerator.floor_div(denominator), part }
+}
+
+pub fn Mixed.is_below(self, other: Mixed) -> Bool {
+  if @whole != other.whole { @whole < other.whole } else { @part.is_below(other.part) }
+}
+
 // The periods from `shortest` to `longest`, in milliseconds. Both ends are included.
 pub data Periods { shortest: Fraction, longest: Fraction }
   where shortest.numerator > 0 and longest.numerator > 0 and shortest.is_at_most(longest)

@@ -80,10 +80,10 @@ type Length = Int where 0 <= it <= 3
 type Line = seen(Time, Length) | quiet(Time, Length) | comment
 type Lines = List<Line> where it.size <= 5
 
-fn Line.text(self) -> Text {
+fn Line.text(self, unit: Int = 1) -> Text {
   match self {
-    :seen(time, margin) => seen(time, margin)
-    :quiet(time, length) => quiet(time, time + length + 1)
+    :seen(time, margin) => seen(time * unit, margin * unit)
+    :quiet(time, length) => quiet(time * unit, (time + length + 1) * unit)
     :comment => "# cloudy"
   }
 }
@@ -107,6 +107,67 @@ test "agrees with deleting each line by hand" (
   }
 
   expect find(log, whole).map(miss => (miss.line, miss.candidate)) == expected
+}
+
+fn offsets(log: Logbook, line: Int) -> List<(Int, i128, Bool)> {
+  near_misses_of(log).filter(miss => miss.line == line).map(miss => {
+    LeftOut { place, off_by } = miss.sighting else panic("that line is a sighting")
+    (place, off_by.length.whole, off_by.is_late)
+  })
+}
+
+test "a deleted sighting is compared with the nearest dimming, and a tie is late" {
+  (time, expected) = each(
+    (10, (0, i128(10), true)),
+    (125, (1, i128(25), true)),
+    (126, (1, i128(24), false)),
+    (1049, (2, i128(1), false)),
+  )
+  expect offsets(log_of(50, 50, [seen(time), seen(100), seen(200)]), 3) == [expected]
+}
+
+test "a fraction of a millisecond breaks a tie" {
+  // Cycles 1 and 2 come at 20 4/7 and 41 1/7, which are 10 3/7 before 31 and 10 1/7 after it.
+  expect offsets(log_of(20, 21, [seen(31), seen(0), seen(144)]), 3) == [(1, 10, false)]
+}
+
+fn may_dim_in(candidate: Candidate, start: Int, end: Int) -> Bool {
+  clue = Clue.seen(Span { start, end })
+  candidate.regions.any(region => not region.split(clue).is_empty())
+}
+
+// Every count of cycles in these logs divides this, so in such units no time needs a fraction.
+const exact_unit = 12_252_240
+
+test "an offset agrees with asking the solver whether a dimming could be nearer" (
+  shortest: Shortest,
+  range: Length,
+  others: Lines,
+  last: (Time, Length),
+) {
+  lines = others + [Line.seen(last.0, last.1)]
+  longest = shortest + 2 * range
+  plain = near_misses_of(log_of(shortest, longest, lines.map(line => line.text())))
+  scaled = near_misses_of(
+    log_of(shortest * exact_unit, longest * exact_unit, lines.map(line => line.text(exact_unit)))
+  )
+  expect plain.size == scaled.size
+  for index, miss in scaled {
+    :seen(time, _) = lines[miss.line - 3] else {
+      expect miss.sighting is none
+      continue
+    }
+
+    Offset { length, is_late } = miss.sighting?.off_by else panic("that line is a sighting")
+    (written, gap) = (time * exact_unit, Int(length.whole))
+    expect gap == 0 or not may_dim_in(miss.candidate, written - gap + 1, written + gap - 1)
+    expect is_late == may_dim_in(miss.candidate, written - gap, written)
+    expect is_late or may_dim_in(miss.candidate, written, written + gap)
+
+    // Fractions of a millisecond make no difference.
+    expect plain[index].sighting?.off_by.is_late == is_late
+    expect plain[index].sighting?.off_by.length.whole == i128(gap / exact_unit)
+  }
 }
 
 test "a small budget gives all of the near misses, or gives up" (total: u16, per_step: u16) {

@@ -2,7 +2,7 @@
 // is that certain cycles came no earlier, or no later, than certain times. Each such bound is a
 // straight line in the plane of epochs and periods, so those that fit form a convex region.
 import ./ephemeris { Cycle, Ephemeris }
-import ./fraction { Period, Periods }
+import ./fraction { Mixed, Period, Periods }
 import ./span { Span }
 
 data Bound { cycle: Int, time: Int }
@@ -198,6 +198,47 @@ pub fn Region.work_to_time(self, first: Int) -> Int {
   @bound_count()
     + @floors.count(floor => floor.cycle > first) * @floors.size
     + @ceilings.count(ceiling => ceiling.cycle > first) * @ceilings.size
+}
+
+// How far a time is from a dimming, in milliseconds. It's late unless it comes before the dimming.
+pub data Offset { length: Mixed, is_late: Bool }
+
+// Of two that are equally far, the late one counts as nearer.
+pub fn Offset.is_nearer_than(self, other: Offset) -> Bool {
+  @length.is_below(other.length) or (@is_late and not other.length.is_below(@length))
+}
+
+// Compares `time` with the nearest at which the cycle may come. This is as much work as `times_of`,
+// but doesn't round, since that could make a tie of two offsets that differ.
+pub fn Region.offset_from(self, cycle: Int, time: Int) -> Offset {
+  early = least_gap(@periods, @floors, 1, cycle, time)
+  if Mixed(0).is_below(early) { return Offset { length: early, is_late: false } }
+  Offset { length: least_gap(@periods, @ceilings, -1, cycle, time), is_late: true }
+}
+
+// Returns how far the bounds keep the cycle from `time`, or 0 if they don't. `side` is 1 for
+// floors, which keep it after that time, and -1 for ceilings.
+fn least_gap(periods: Periods, bounds: [Bound], side: Int, cycle: Int, time: Int) -> Mixed {
+  var least = Mixed(0)
+  for bound in bounds {
+    ahead = i128(side * (bound.time - time))
+    cycles = side * (cycle - bound.cycle)
+    period = if cycles >= 0 { periods.shortest } else { periods.longest }
+    gap = Mixed(ahead * period.denominator + i128(cycles) * period.numerator, period.denominator)
+    if least.is_below(gap) { least = gap }
+
+    // A cycle that's between two bounds is also limited by the line through them.
+    if bound.cycle <= cycle { continue }
+    for earlier in bounds {
+      if earlier.cycle >= cycle { continue }
+      scaled =
+        ahead * (cycle - earlier.cycle) + i128(side * (earlier.time - time)) * (bound.cycle - cycle)
+      between = Mixed(scaled, bound.cycle - earlier.cycle)
+      if least.is_below(between) { least = between }
+    }
+  }
+
+  least
 }
 
 fn Region.earliest(self, cycle: Int, limit: Int) -> i128 {

@@ -5,8 +5,9 @@ import system
 import time
 import ./budget { TooMuch }
 import ./logbook { Logbook, Mistake }
+import ./near_miss { NearMiss }
 import ./planner
-import ./report
+import ./report { Noun }
 import ./schedule { Schedule }
 import ./solver { Candidate }
 
@@ -22,6 +23,7 @@ import ./solver { Candidate }
 //
 data Options {
   log: cli.FileOrDash,   // the log, or - for standard input
+  doubt: Bool,           // look for one wrong line, even if some periods fit
   nights: Size = 30,     // how many nights ahead to consider
   now: time.Timestamp?,  // plan from this time, such as 2027-01-07T12:00:00Z
 }
@@ -47,10 +49,22 @@ fn refuse(mistake: Mistake) -> u8 {
   io.report(exit_bad_input, "eclipses: {system.unquoted_line(place + mistake.problem.message)}")
 }
 
-fn advise(log: Logbook, candidates: [Candidate], now: Int, nights: Size) -> Text {
+// Returns those that were listed.
+fn print_near_misses(log: Logbook, candidates: [Candidate]) -> List<NearMiss> {
+  Console.print("")
+  near_misses = near_miss.find(log, candidates) catch TooMuch(_) {
+    Console.print(report.too_much_to_check)
+    return []
+  }
+
+  Console.print(report.near_miss_list(near_misses, candidates.size).trim_end())
+  near_misses
+}
+
+fn advise(log: Logbook, listed: [Candidate], noun: Noun, now: Int, nights: Size) -> Text {
   windows = log.schedule.upcoming(log.zone, now, nights)
-  choice = planner.choose(candidates, windows, planner.usual_precision(log.evidence.sightings))
-  report.advice(choice, candidates.size, windows.size, log.schedule.has_nights(), log.zone)
+  choice = planner.choose(listed, windows, planner.usual_precision(log.evidence.sightings))
+  report.advice(choice, listed.size, noun, windows.size, log.schedule.has_nights(), log.zone)
 }
 
 fn main() -> u8 {
@@ -72,11 +86,11 @@ fn main() -> u8 {
       and (last Schedule.upcoming returned windows and offered == windows)
   }
 
-  claim before report.advice(choice, _, _, _, _) {
+  claim before report.advice(choice, _, _, _, _, _) {
     last planner.choose returned made and choice == made
   }
 
-  claim before report.advice(choice, _, _, _, _) {
+  claim before report.advice(choice, _, _, _, _, _) {
     if choice is :best(chosen) | :may_narrow(chosen) {
       (last solver.solve returned found and chosen.is_safe_for(found))
         and (last Schedule.upcoming returned windows and windows.has(chosen.window))
@@ -99,8 +113,16 @@ fn main() -> u8 {
   }
 
   Console.print(report.candidate_list(log.evidence, candidates).trim_end())
-  if candidates.is_empty() { return exit_nothing_fits }
+  is_fitted = not candidates.is_empty()
+  is_doubted = options.doubt or not is_fitted
+  near_misses = if is_doubted { print_near_misses(log, candidates) } else { [] }
 
-  Console.print("\n{advise(log, candidates, now, options.nights).trim_end()}")
-  0
+  noun: Noun = if near_misses.is_empty() { :candidate } else { :possibility }
+  var listed = candidates
+  for miss in take near_misses { listed.push(take miss.candidate) }
+  if not listed.is_empty() {
+    Console.print("\n{advise(log, listed, noun, now, options.nights).trim_end()}")
+  }
+
+  if is_fitted { 0 } else { exit_nothing_fits }
 }

@@ -2,8 +2,10 @@
 import time { TimeOfDay }
 import unicode
 import zone { Zone }
-import ./fraction { Fraction }
+import ./fraction { Fraction, Periods }
+import ./near_miss { NearMiss }
 import ./planner { Choice, Plan }
+import ./region { Offset }
 import ./solver { Candidate, Evidence }
 import ./span { Span }
 
@@ -13,6 +15,8 @@ const decimal_places = 7
 
 // The advice comes last, and is kept short so that it stays on the screen after a long list.
 const most_predictions_shown = 12
+
+pub const too_much_to_check = "There's too much to check for near misses."
 
 pub fn candidate_list(evidence: Evidence, candidates: [Candidate]) -> Text {
   sightings = evidence.sightings.size.with_noun("sighting", "sightings")
@@ -24,18 +28,58 @@ pub fn candidate_list(evidence: Evidence, candidates: [Candidate]) -> Text {
 
   var rows: List<List<Text>> = [["#", "Period in days", "Exactly", "Cycle of each sighting"]]
   for index, candidate in candidates {
-    shortest = candidate.periods.shortest
-    longest = candidate.periods.longest
     rows.push([
       "{index + 1}",
-      "{decimal_days(shortest, :floor)} to {decimal_days(longest, :ceiling)}",
-      "{exact_days(shortest)} to {exact_days(longest)}",
+      decimal_range(candidate.periods),
+      exact_range(candidate.periods),
       candidate.cycles.map(cycle => "{cycle}").join(" "),
     ])
   }
 
   "{candidates.size.with_noun("candidate fits", "candidates fit")} {sightings} and {quiet}.\n\n"
     + unicode.format_table(rows, [:right])
+}
+
+// The rows' numbers go on from the candidates'.
+pub fn near_miss_list(near_misses: [NearMiss], candidate_count: Int) -> Text {
+  count = "Leaving out one line gives {near_misses.size.with_noun("near miss", "near misses")}.\n"
+  if near_misses.is_empty() { return count }
+
+  var rows: List<List<Text>> = [
+    ["#", "Line", "Off by", "Period in days", "Exactly", "Cycle of each sighting"],
+  ]
+  for index, miss in near_misses {
+    var off_by = "-", cycles = miss.candidate.cycles.map(cycle => "{cycle}")
+    if miss.sighting is some(deleted) {
+      off_by = offset_text(deleted.off_by)
+      cycles.insert(deleted.place, "-")
+    }
+
+    rows.push([
+      "{candidate_count + index + 1}",
+      "{miss.line}",
+      off_by,
+      decimal_range(miss.candidate.periods),
+      exact_range(miss.candidate.periods),
+      cycles.join(" "),
+    ])
+  }
+
+  "{count}\n" + unicode.format_table(rows, [:right])
+}
+
+fn offset_text(offset: Offset) -> Text {
+  minutes = Int(offset.length.whole / minute)
+  side = if minutes == 0 { "" } else if offset.is_late { " late" } else { " early" }
+  "{minutes / 60}h{(minutes % 60).zero_pad(2)}m{side}"
+}
+
+fn decimal_range(periods: Periods) -> Text {
+  "{decimal_days(periods.shortest, :floor)} to {decimal_days(periods.longest, :ceiling)}"
+}
+
+fn exact_range(periods: Periods) -> Text {
+  "{exact_days(periods.shortest)} to {exact_days(periods.longest)}"
 }
 
 // Writes a period as a fraction of a day, in lowest terms.
@@ -55,10 +99,17 @@ fn decimal_days(period: Fraction, rounding: Round) -> Text {
   "{units / scale}.{Int(units % scale).zero_pad(decimal_places)}"
 }
 
-// `choice` was made from `window_count` windows.
+// What the advice calls the rows that were listed.
+pub table Noun | plural: Str {
+  candidate    | "candidates"
+  possibility  | "possibilities"
+}
+
+// `choice` was made from `window_count` windows. Near misses count as candidates here.
 pub fn advice(
   choice: Choice,
   candidate_count: Int,
+  noun: Noun,
   window_count: Int,
   has_nights: Bool,
   local_zone: Zone,
@@ -75,30 +126,31 @@ pub fn advice(
   finding = if candidate_count == 1 {
     "has a dimming"
   } else {
-    "is likely to tell the candidates apart"
+    "is likely to tell the {noun.plural} apart"
   }
 
   no_best = "Of {windows}, none {finding}. {hint}\n"
   match choice {
-    :best(plan) => "Best of {windows}: {stretch_text(plan.window, local_zone)}\n{outlook(plan)}\n\n"
-      + predictions(plan, local_zone)
+    :best(plan) => "Best of {windows}: {stretch_text(plan.window, local_zone)}\n"
+      + "{outlook(plan, noun)}\n\n"
+      + predictions(plan, noun, local_zone)
     :may_narrow(plan) => no_best
       + "Another timing may still narrow them: {stretch_text(plan.window, local_zone)}\n\n"
-      + predictions(plan, local_zone)
+      + predictions(plan, noun, local_zone)
     :stay_in => no_best
     :too_much_work => "There's too much to compare to pick a window. "
       + "Raise the shortest period, or offer fewer windows.\n"
   }
 }
 
-fn outlook(plan: Plan) -> Text {
+fn outlook(plan: Plan, noun: Noun) -> Text {
   count = plan.forecasts.size
   if count == 1 {
-    return "There's only one candidate, and another timing may narrow it."
+    return "There's only one {noun.name}, and another timing may narrow it."
   }
 
   if plan.most_left == count {
-    return "No window is sure to rule out a candidate, but this one has the best chance."
+    return "No window is sure to rule out a {noun.name}, but this one has the best chance."
   }
 
   most_left = plan.most_left.with_commas()
@@ -113,7 +165,7 @@ fn length_text(length: Size) -> Text {
 // A line of the advice. `number` is the candidate's, in the list.
 data Dimming { number: Int, times: Span, is_sure: Bool }
 
-fn predictions(plan: Plan, local_zone: Zone) -> Text {
+fn predictions(plan: Plan, noun: Noun, local_zone: Zone) -> Text {
   var dimmings = List<Dimming>(), absent = List<Int>()
   for index, forecast in plan.forecasts {
     number = index + 1
@@ -140,7 +192,7 @@ fn predictions(plan: Plan, local_zone: Zone) -> Text {
   }
 
   if absent.size > most_predictions_shown {
-    text.add("No dimming for {absent.size.with_commas()} candidates.\n")
+    text.add("No dimming for {absent.size.with_commas()} {noun.plural}.\n")
   } else if not absent.is_empty() {
     text.add("No dimming for {absent.map(number => "#{number}").join(", ")}.\n")
   }

@@ -1,6 +1,7 @@
 import time
 import tzdata
 import ./forecast { Forecast }
+import ./fraction { Mixed }
 
 test "an exact period is in lowest terms" {
   expect exact_days(Fraction { numerator: 6 * day, denominator: 3 }) == "2"
@@ -24,6 +25,18 @@ test "decimals are rounded in the direction that's asked for" {
   expect decimal_days(Fraction { numerator: 12 * day }, :ceiling) == "12.0000000"
 }
 
+test "an offset is rounded down to the minute, and has no side if that's 0" {
+  (length, is_late, expected) = each(
+    (0, true, "0h00m"),
+    (minute - 1, true, "0h00m"),
+    (minute - 1, false, "0h00m"),
+    (minute, false, "0h01m early"),
+    (60 * minute - 1, true, "0h59m late"),
+    (100 * day + 5 * minute, true, "2400h05m late"),
+  )
+  expect offset_text(Offset { length: Mixed(3 * length + 2, 3), is_late }) == expected
+}
+
 test "a stretch names both offsets if the clocks change in it" {
   berlin = tzdata.load("Europe/Berlin") else panic("that's a zone")
   start = (time.parse("2026-10-25T00:30:00Z") else panic("that's a time")).ms()
@@ -36,7 +49,7 @@ test "the window that's printed is the one that was judged" (from: u16, length: 
   end = (start + length).round_up(each(1, 1000, minute))
   plan = Plan { window: Span { start, end }, precision: 0, most_left: 0, forecasts: [] }
   (choice, line, first_word) = each((Choice.best(plan), 0, 5), (Choice.may_narrow(plan), 1, 6))
-  text = advice(choice, 0, 1, false, Zone.new_utc())
+  text = advice(choice, 0, :candidate, 1, false, Zone.new_utc())
   words = text.lines()[line].words().list()[first_word..]
   end_date = if words.size == 6 { words[3] } else { words[0] }
   expect read_back(words[0], words[1]) == start
@@ -53,7 +66,7 @@ test "a precision that isn't whole minutes is shown in full" {
 }
 
 // The first `dimming` candidates dim, each a minute before the last, and `absent` others don't.
-fn predicted_lines(dimming: Size, absent: Size) -> List<Text> {
+fn predicted_lines(dimming: Size, absent: Size, noun: Noun = :candidate) -> List<Text> {
   var forecasts = List.filled_by(dimming, index => {
     at = (20 - index) * minute
     Forecast { dimmings: [Span { start: at, end: at }], may_stay_quiet: false }
@@ -61,7 +74,7 @@ fn predicted_lines(dimming: Size, absent: Size) -> List<Text> {
 
   forecasts.grow_by(absent, Forecast { dimmings: [], may_stay_quiet: true })
   plan = Plan { window: Span { start: 0, end: day }, precision: 0, most_left: absent, forecasts }
-  predictions(plan, Zone.new_utc()).lines().map(line => "{line}")
+  predictions(plan, noun, Zone.new_utc()).lines().map(line => "{line}")
 }
 
 test "the soonest 12 dimmings are shown, and the rest are counted" {
@@ -69,5 +82,6 @@ test "the soonest 12 dimmings are shown, and the rest are counted" {
   expect lines[0] == "#15  dims  1970-01-01 00:06 to 00:06 UTC"
   expect lines[11] == " #4  dims  1970-01-01 00:17 to 00:17 UTC"
   expect lines[12..] == ["and 3 more", "No dimming for 13 candidates."]
+  expect predicted_lines(15, 13, :possibility)[13] == "No dimming for 13 possibilities."
   expect predicted_lines(12, 12)[12].starts_with("No dimming for #13, #14, ")
 }

@@ -4,7 +4,8 @@
     stet build -o tmp/eclipses && slow/runaway.py tmp/eclipses [KIND...]
 
 Each kind of log is costly in its own way. It's scaled up until the program gives up, and then the
-search closes in on that point, since the dearest runs are on either side of it. This needs Linux.
+search closes in on that point, since the dearest runs are on either side of it. That's done again
+with --doubt, to find where it gives up on near misses. This needs Linux.
 """
 import datetime
 import os
@@ -73,6 +74,9 @@ def drawn(seed, scale):
     return lines, draw.choice([1, 30, 3650])
 
 
+# No period fits with this line, so all that fits without it is a near miss.
+BLOCK = [f"quiet {at(-2e7)} to {at(-1e7)}"]
+
 TWO = seen(0, 10) + seen(55_991_880, 5)
 
 # Each takes a scale, and gives the log's lines and the number of nights.
@@ -100,6 +104,19 @@ KINDS = {
     "vague-future": lambda n: (
         period(1e8, 1e8) + series(997, 0.001, lambda i: 4e7 - i) + ["nightly 01:00 to 02:00"],
         30 * n),
+    "many-misses": lambda n: (period(864_000 / n) + TWO + seen(30_000_000, 10), 30),
+    "long-misses": lambda n: (
+        period(500_000 / n) + series(60, 500_000) + seen(0.001) + windows(3, 200), 0),
+    "blocked": lambda n: (period(86_400 / n) + TWO + BLOCK, 30),
+    "blocked-numbers": lambda n: (long_numbers(min(n, 990)) + BLOCK + windows(2, 1000), 0),
+    "blocked-vague": lambda n: (alike(86_400, min(n, 20)) + BLOCK, 30),
+    "blocked-looks": lambda n: (period(864_000 / n) + TWO + looks(995, 0.001) + BLOCK, 3650),
+    "each-a-miss": lambda n: (period(864_000 / n) + looks(996, 1) + seen(0) + seen(1), 1),
+    "late-split": lambda n: (period(864_000 / n) + seen(0) * 20 + seen(5e7), 1),
+    "last-look": lambda n: (
+        period(864_000 / n) + seen(0) + [f"quiet {at(5e7)} to {at(5e7 + 1)}"] * 997, 1),
+    "bent-offsets": lambda n: (
+        period(50_000 / n) + series(200, 50_000, lambda i: 1 + (i - 100) ** 2 / 3000), 0),
     **{f"drawn-{seed}": lambda n, seed=seed: drawn(seed, n) for seed in range(12)},
 }
 
@@ -109,7 +126,7 @@ def resident_mb(pid):
         return int(statm.read().split()[1]) * os.sysconf("SC_PAGE_SIZE") // 10**6
 
 
-def run(program, kind, scale):
+def run(program, kind, scale, options):
     """Returns whether it gave up, the seconds that it took, and its peak memory."""
     lines, nights = KINDS[kind](scale)
     assert len(lines) < 1000
@@ -118,7 +135,7 @@ def run(program, kind, scale):
         log.seek(0)
         command = [program, "-", "--now", "2027-01-07T12:00:00Z", "--nights", str(nights)]
         start = time.monotonic()
-        child = subprocess.Popen(command, stdin=log, stdout=out, stderr=subprocess.DEVNULL)
+        child = subprocess.Popen(command + options, stdin=log, stdout=out, stderr=subprocess.DEVNULL)
         while not (ended := os.wait4(child.pid, os.WNOHANG))[0]:
             if time.monotonic() - start > MAX_SECONDS or resident_mb(child.pid) > MAX_MB:
                 os.kill(child.pid, signal.SIGKILL)
@@ -127,16 +144,16 @@ def run(program, kind, scale):
         seconds, mb = time.monotonic() - start, ended[2].ru_maxrss * 1024 // 10**6
         code = os.waitstatus_to_exitcode(ended[1])
         if code not in (0, 1, 3) or mb > MAX_MB:
-            sys.exit(f"FAILED {kind} at scale {scale}: exit {code}, {seconds:.0f} s, {mb} MB")
+            sys.exit(f"FAILED {kind} {options} at {scale}: exit {code}, {seconds:.0f} s, {mb} MB")
 
         out.seek(0)
         return code == 3 or any(line.startswith("There's too much") for line in out), seconds, mb
 
 
-def check(program, kind):
+def check(program, kind, options):
     answered, refused, scale, runs = 0, None, 1, []
     while answered < scale <= 10**9 and (refused is None or refused > answered * 1.15):
-        runs.append(run(program, kind, scale))
+        runs.append(run(program, kind, scale, options))
         if runs[-1][0]:
             refused = scale
         else:
@@ -146,8 +163,15 @@ def check(program, kind):
             break
 
     seconds, mb = max(each[1] for each in runs), max(each[2] for each in runs)
-    print(f"{kind}: answered to scale {answered}, at most {seconds:.0f} s and {mb} MB", flush=True)
+    name = " ".join([kind] + options)
+    print(f"{name}: answered to scale {answered}, at most {seconds:.0f} s and {mb} MB", flush=True)
+    return answered
 
 
 for name in sys.argv[2:] or KINDS:
-    check(sys.argv[1], name)
+    largest = check(sys.argv[1], name, [])
+    check(sys.argv[1], name, ["--doubt"])
+
+    # The dearest list and advice, with a search for near misses between them.
+    _, seconds, mb = run(sys.argv[1], name, max(largest, 1), ["--doubt"])
+    print(f"{name} --doubt at scale {largest}: {seconds:.0f} s and {mb} MB", flush=True)

@@ -14,3 +14,15 @@ pub fn Budget.spend(edit self, work: i128, passes: Int = 1) {
   @spent += Int(work * passes)
   @spent_in_step += Int(work)
 }
+
+// Pays for work that needs no memory of its own.
+pub fn Budget.spend_time(edit self, work: i128) {
+  if @spent + work > @total { fail TooMuch {} }
+  @spent += Int(work)
+}
+
+// Takes the room for something that's held to the end away from every later step.
+pub fn Budget.set_aside(edit self, size: Int) {
+  if size > @per_step { fail TooMuch {} }
+  @per_step -= size
+}

@@ -175,3 +175,21 @@ test "a small budget gives all of the near misses, or gives up" (total: u16, per
   limited = find(log, solve(log.evidence), Budget { total, per_step }) catch TooMuch(_) { return }
   expect limited == near_misses_of(log)
 }
+
+test "it gives up if the shorter logs are too much work together, or the rows too much to hold" {
+  // Each shorter log has one sighting, so there's nothing to search, and a near miss of size 11.
+  // Sorting the lines costs 32, gathering 44, and trying two cycles for the offset 80, or 96 for
+  // cycles that come before the sighting that's left.
+  log = log_of(40, 60, [seen(0), seen(70)])
+  expect find(log, [], Budget { total: 328, per_step: 22 }).size == 2
+  expect find(log, [], Budget { total: 327, per_step: 22 }) fails TooMuch {}
+  expect find(log, [], Budget { total: 328, per_step: 21 }) fails TooMuch {}
+}
+
+test "the candidates take room from the near misses" {
+  log = log_of(40, 60, [seen(0), seen(50)])
+  candidates = solve(log.evidence)
+  room = candidates[0].size() + 22
+  expect find(log, candidates, Budget { total: 1000, per_step: room }).size == 2
+  expect find(log, candidates, Budget { total: 1000, per_step: room - 1 }) fails TooMuch {}
+}

@@ -25,6 +25,9 @@ pub spec fn Candidate.holds(self, star: Ephemeris) -> Bool {
   any region in @regions { region.holds(star) }
 }
 
+// It's in the same units as a step's work, and counts the branches that were gathered.
+pub fn Candidate.size(self) -> Int { @regions.sum(region => branch_size(@cycles, region)) }
+
 data Branch { cycles: List<Int>, region: Region }
 
 // What it means to fit. It says nothing about any time outside the sightings and quiet stretches.
@@ -215,10 +218,13 @@ fn after_sighting(branches: [Branch], sighting: Span, edit allowed: Budget) -> L
   })
 }
 
-// Each cycle that's tried may copy the branch, whose fixed part is about as large as 8 bounds.
+// A branch's fixed part is about as large as 8 bounds.
+fn branch_size(cycles: [Int], region: Region) -> Int { 8 + cycles.size + region.bound_count() }
+
+// Each cycle that's tried may copy the branch.
 fn Branch.work_to_split(self, clue: Clue) -> i128 {
   (first, last) = @region.cycles_for(clue)
-  i128(last - first + 1) * (8 + @cycles.size + @region.bound_count())
+  i128(last - first + 1) * branch_size(@cycles, @region)
 }
 
 spec fn earlier(theory: Explanation) -> Explanation {

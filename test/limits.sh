@@ -35,6 +35,18 @@ lists() {
   grep -q "^$advice" out || fail "expected '$advice'"
 }
 
+# Takes the exit code, what's said of the near misses, the number of rows in all, and any options.
+misses() {
+  exit_code=$1
+  verdict=$2
+  count=$3
+  shift 3
+  run "$exit_code" --nights 0 "$@"
+  [ ! -s err ] || fail 'expected nothing on standard error'
+  grep -qxF "$verdict" out || fail "expected '$verdict'"
+  [ "$(grep -cE '^ *[0-9]+  [0-9]' out)" = "$count" ] || fail "expected $count rows"
+}
+
 best='Best of 30 upcoming windows'
 too_much="There's too much to compare"
 first='seen 2025-01-12 22:44:00 +- 0s'
@@ -43,6 +55,26 @@ first='seen 2025-01-12 22:44:00 +- 0s'
 printf '%s\n' 'period 10m to 700d' "$first" 'seen 2026-12-08 09:34:00 +- 0s' | gives_up
 printf '%s\n' 'period 10m to 700d' "$first" 'seen 2026-12-08 09:24:00 +- 0s' |
   lists 100000 "$too_much" --nights 3650
+
+# 99,998 candidates and 2 near misses, and then one more candidate.
+unchecked="There's too much to check for near misses."
+printf '%s\n' 'period 10m to 700d' "$first" 'seen 2026-12-08 09:04:00 +- 0s' |
+  misses 0 'Leaving out one line gives 2 near misses.' 100000 --doubt
+printf '%s\n' 'period 10m to 700d' "$first" 'seen 2026-12-08 09:14:00 +- 0s' |
+  misses 0 "$unchecked" 99999 --doubt
+
+# This stretch is longer than any period. Without it, 100,000 would fit, and then 100,001.
+block='quiet 2023-01-01 00:00 to 2025-01-01 00:00'
+printf '%s\n' 'period 10m to 700d' "$first" 'seen 2026-12-08 09:24:00 +- 0s' "$block" |
+  misses 1 'Leaving out one line gives 100,000 near misses.' 100000
+printf '%s\n' 'period 10m to 700d' "$first" 'seen 2026-12-08 09:34:00 +- 0s' "$block" |
+  misses 1 "$unchecked" 0
+
+# Each shorter log is quick to solve, but 990 of them are too much work.
+{
+  printf '%s\n' 'period 10m to 700d' "$first" 'seen 2026-12-08 09:04:00 +- 0s'
+  for _ in $(seq 990); do echo 'quiet 2025-01-12 22:45 to 2025-01-12 22:46'; done
+} | misses 0 "$unchecked" 99998 --doubt
 
 cat > twelve <<'END'
 seen 2025-01-12 22:44:00 +- 1h

@@ -6,7 +6,7 @@ import tzdata
 import zone { Zone }
 import ./ephemeris { Cycle, Ephemeris }
 import ./fraction { Fraction, Periods }
-import ./observation { Observation, evidence_from }
+import ./observation { Observation, comes_from, evidence_from }
 import ./schedule { Hours, Schedule }
 import ./solver { Evidence, solve, true_evidence_keeps_the_period }
 import ./span { Span, covers }
@@ -67,12 +67,16 @@ type Entry =
 pub fn parse(text: Str, now: Int) -> Logbook {
   claim if succeeds { result.omits_nothing(lines_of(text), now) }
   claim if succeeds { result.invents_nothing(lines_of(text), now) }
+  claim if succeeds {
+    are_observations_of(result.observations, lines_of(text), result.zone, now)
+  }
 
   lines = lines_of(text)
   var draft = Draft {}
   for index, line in lines {
     invariant draft.omits_nothing(lines[..index], now)
     invariant draft.invents_nothing(lines[..index], now)
+    invariant are_observations_of(draft.observations, lines[..index], draft.zone, now)
 
     draft.add(parse_line(line, draft.zone, now), index + 1) catch problem {
       fail Mistake { line: index + 1, problem }
@@ -94,7 +98,48 @@ pub fn parse(text: Str, now: Int) -> Logbook {
 
 // Returns the evidence of the log with that line deleted, or none if it's her only sighting.
 pub fn Logbook.without(self, line: Int) -> Evidence? {
+  claim (result is not none) == @can_spare(line)
+  claim if result is some(shorter) { @is_shortened_to(shorter, line) }
+
   evidence_from(@evidence.periods, @observations.filter(each => each.line != line))
+}
+
+pub spec fn Logbook.can_spare(self, line: Int) -> Bool {
+  any each in @observations { each.is_sighting and each.line != line }
+}
+
+// The evidence has all of the observations but that line's, and nothing else.
+pub spec fn Logbook.is_shortened_to(self, shorter: Evidence, line: Int) -> Bool {
+  shorter.periods == @evidence.periods
+    and (every each in @observations { each.line == line or each.is_in(shorter) })
+    and comes_from(shorter, @observations.filter(each => each.line != line))
+}
+
+// There's an observation for each `seen` or `quiet` line, with that line's number, and no other.
+spec fn are_observations_of(
+  observations: [Observation],
+  lines: [Str],
+  local_zone: Zone?,
+  now: Int,
+) -> Bool {
+  (every each in observations {
+    1 <= each.line <= lines.size
+      and entry_of(lines[each.line - 1], local_zone, now) is some(entry)
+      and entry.is_kept_as(each)
+  })
+    and every index in 0..lines.size {
+      if entry_of(lines[index], local_zone, now) is some(:seen(_) | :quiet(_)) {
+        any each in observations { each.line == index + 1 }
+      }
+    }
+}
+
+spec fn Entry.is_kept_as(self, kept: Observation) -> Bool {
+  match self {
+    :seen(span) => kept.is_sighting and kept.span == span
+    :quiet(span) => not kept.is_sighting and kept.span == span
+    :blank | :zone(_) | :period(_) | :nightly(_) | :window(_) => false
+  }
 }
 
 spec fn Logbook.omits_nothing(self, lines: [Str], now: Int) -> Bool {
@@ -312,4 +357,47 @@ pub proof fn a_true_log_keeps_the_true_period(text: Str, now: Int, star: Ephemer
   }
 
   if parse(text, now) returns log { true_evidence_keeps_the_period(log.evidence, star) }
+}
+
+// Line `wrong` may be deleted, and each of the others is true of the star.
+pub spec fn has_one_wrong_line(
+  text: Str,
+  local_zone: Zone,
+  now: Int,
+  wrong: Int,
+  star: Ephemeris,
+) -> Bool {
+  is_the_one_wrong_line(lines_of(text), local_zone, now, wrong, star)
+}
+
+spec fn is_the_one_wrong_line(
+  lines: [Str],
+  local_zone: Zone,
+  now: Int,
+  wrong: Int,
+  star: Ephemeris,
+) -> Bool {
+  1 <= wrong <= lines.size
+    and entry_of(lines[wrong - 1], local_zone, now) is some(:seen(_) | :quiet(_))
+    and (any index in 0..lines.size {
+      index + 1 != wrong and entry_of(lines[index], local_zone, now) is some(:seen(_))
+    })
+    and every index in 0..lines.size {
+      if index + 1 != wrong and entry_of(lines[index], local_zone, now) is some(entry) {
+        entry.is_true_of(star)
+      }
+    }
+}
+
+pub proof fn the_rest_of_the_log_is_true(text: Str, now: Int, wrong: Int, star: Ephemeris) {
+  claim if parse(text, now) returns log and has_one_wrong_line(text, log.zone, now, wrong, star) {
+    (any each in log.observations { each.line == wrong })
+      and log.can_spare(wrong)
+      and (log.without(wrong) is not some(shorter) or shorter.is_true_of(star))
+  }
+
+  if parse(text, now) returns log and has_one_wrong_line(text, log.zone, now, wrong, star) {
+    the_other_observations_are_true(log, lines_of(text), now, wrong, star)
+    the_shorter_log_is_true(log, wrong, star)
+  }
 }

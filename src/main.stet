@@ -61,6 +61,17 @@ fn print_near_misses(log: Logbook, candidates: [Candidate]) -> List<NearMiss> {
   near_misses
 }
 
+// The advice treats near misses as more candidates, in the order of their numbers.
+fn rows_listed(
+  take candidates: List<Candidate>,
+  take near_misses: List<NearMiss>,
+) -> List<Candidate> {
+  claim result == old candidates + (old near_misses).map(miss => miss.candidate)
+
+  for miss in take near_misses { candidates.push(take miss.candidate) }
+  candidates
+}
+
 fn advise(log: Logbook, listed: [Candidate], noun: Noun, now: Int, nights: Size) -> Text {
   windows = log.schedule.upcoming(log.zone, now, nights)
   choice = planner.choose(listed, windows, planner.usual_precision(log.evidence.sightings))
@@ -81,8 +92,23 @@ fn main() -> u8 {
     last logbook.parse returned log and schedule == log.schedule and identical(local_zone, log.zone)
   }
 
+  claim before near_miss.find(doubted, whole, _) {
+    (last logbook.parse returned log and identical(doubted, log))
+      and (last solver.solve returned found and whole == found)
+  }
+
+  claim before report.near_miss_list(shown, count) {
+    (last near_miss.find returned misses and shown == misses)
+      and (last solver.solve returned found and count == found.size)
+  }
+
+  claim before rows_listed(first, rest) {
+    (last solver.solve returned found and first == found)
+      and if last near_miss.find returned misses { rest == misses } else { rest.is_empty() }
+  }
+
   claim before planner.choose(compared, offered, _, _) {
-    (last solver.solve returned found and compared == found)
+    (last rows_listed returned rows and compared == rows)
       and (last Schedule.upcoming returned windows and offered == windows)
   }
 
@@ -92,13 +118,21 @@ fn main() -> u8 {
 
   claim before report.advice(choice, _, _, _, _, _) {
     if choice is :best(chosen) | :may_narrow(chosen) {
-      (last solver.solve returned found and chosen.is_safe_for(found))
+      (last rows_listed returned rows and chosen.is_safe_for(rows))
         and (last Schedule.upcoming returned windows and windows.has(chosen.window))
     }
   }
 
   // Giving up never looks like an answer.
   claim if solver.solve failed _ { result == 3 and report.candidate_list never called }
+  claim if near_miss.find failed _ { report.near_miss_list never called }
+
+  // Near misses don't change the exit code, and are always looked for if nothing fits.
+  claim every solver.solve returned found {
+    result == if found.is_empty() { 1 } else { 0 }
+  }
+
+  claim after solver.solve returned found { not found.is_empty() or near_miss.find called }
 
   options = cli.read<Options>("eclipses") catch e { return cli.report(e) }
   text = read_log(options.log) catch e { return io.report(exit_bad_input, "eclipses: {e}") }
@@ -118,8 +152,7 @@ fn main() -> u8 {
   near_misses = if is_doubted { print_near_misses(log, candidates) } else { [] }
 
   noun: Noun = if near_misses.is_empty() { :candidate } else { :possibility }
-  var listed = candidates
-  for miss in take near_misses { listed.push(take miss.candidate) }
+  listed = rows_listed(candidates, near_misses)
   if not listed.is_empty() {
     Console.print("\n{advise(log, listed, noun, now, options.nights).trim_end()}")
   }

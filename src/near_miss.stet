@@ -1,11 +1,17 @@
 // Finds the periods that would fit if one line of the log were wrong, by solving it without each.
+part proofs/near_miss
+
 import ./budget { Budget, TooMuch }
-import ./fraction { Mixed }
-import ./logbook { Logbook }
-import ./observation { Observation }
+import ./ephemeris { Ephemeris, Explanation }
+import ./fraction { Mixed, Period }
+import ./logbook { Logbook, has_one_wrong_line, parse, the_rest_of_the_log_is_true }
+import ./observation { Observation, fits_what_is_in }
 import ./period_set { PeriodSet }
 import ./region { Clue, Offset }
-import ./solver { Candidate, find_candidates, most_candidates, sort_by_period }
+import ./solver {
+  Candidate, Evidence, find_candidates, has_period, lists, most_candidates, solve, sort_by_period,
+  true_evidence_is_fitted,
+}
 import ./span { Span }
 
 const near_miss_budget = Budget { total: 2_000_000_000, per_step: 16_000_000 }
@@ -23,6 +29,37 @@ pub data NearMiss { line: Int, candidate: Candidate, sighting: LeftOut? }
 // `place` is its index among the whole log's sightings.
 pub data LeftOut { place: Int, off_by: Offset }
 
+// It's a candidate of the log without its line, and has a period that none of `candidates` has.
+spec fn NearMiss.is_genuine(self, log: Logbook, candidates: [Candidate]) -> Bool {
+  (any each in log.observations { each.line == @line })
+    and log.without(@line) is some(shorter)
+    and shorter.has_candidate(@candidate)
+    and has_new_period(@candidate, candidates)
+}
+
+spec fn has_new_period(candidate: Candidate, candidates: [Candidate]) -> Bool {
+  any period: Period {
+    candidate.periods.holds(period) and not has_period(candidates, period)
+  }
+}
+
+// Whatever fits without the line is listed for it, unless one of `candidates` has its period.
+spec fn lists_all_without(
+  near_misses: [NearMiss],
+  line: Int,
+  log: Logbook,
+  candidates: [Candidate],
+) -> Bool {
+  shorter = log.without(line) else return not log.can_spare(line)
+  every theory: Explanation {
+    if shorter.is_fitted_by(theory) and theory.cycles[0] == 0 {
+      has_period(candidates, theory.star.period) or any miss in near_misses {
+        miss.line == line and lists(miss.candidate, theory.cycles, theory.star.period)
+      }
+    }
+  }
+}
+
 // `candidates` are the whole log's. Returns the near misses in order of line, and then of period.
 // It fails with TooMuch if there are too many of both together, or if it's too much work.
 pub fn find(
@@ -30,22 +67,89 @@ pub fn find(
   candidates: [Candidate],
   limits: Budget = near_miss_budget,
 ) -> List<NearMiss> {
+  claim if succeeds {
+    every miss in result { miss.is_genuine(log, candidates) }
+  }
+
+  claim if succeeds {
+    every each in log.observations { lists_all_without(result, each.line, log, candidates) }
+  }
+
+  claim if succeeds and not result.is_empty() { candidates.size + result.size <= 100_000 }
+
   known = PeriodSet(candidates.map(candidate => candidate.periods))
   var allowed = limits, near_misses = List<NearMiss>()
   allowed.set_aside(candidates.sum(candidate => candidate.size()))
-  for observation in log.observations {
+  for done, observation in log.observations {
+    invariant every miss in near_misses { miss.is_genuine(log, candidates) }
+    invariant every each in log.observations[..done] {
+      lists_all_without(near_misses, each.line, log, candidates)
+    }
+
+    invariant near_misses.is_empty() or candidates.size + near_misses.size <= 100_000
+
     allowed.spend_time(work_to_sort_a_line * log.observations.size)
     shorter = log.without(observation.line) else continue
-    var found = find_candidates(shorter, edit allowed)
-    allowed.spend_time(passes_to_gather * found.sum(candidate => candidate.size()))
-    found.retain(candidate => not known.has_all(candidate.periods))
+    found = new_candidates(shorter, known, edit allowed)
     if candidates.size + near_misses.size + found.size > most_candidates { fail TooMuch {} }
-    sort_by_period(edit found)
-    for candidate in take found {
-      allowed.set_aside(candidate.size())
-      sighting = left_out(log, observation, candidate, edit allowed)
-      near_misses.push(NearMiss { line: observation.line, candidate, sighting })
+    more = as_near_misses(found, log, observation, edit allowed)
+    prove every miss in more { miss.is_genuine(log, candidates) }
+    proof are_all_listed(more, observation.line, log, candidates, shorter)
+    spec before = near_misses
+    spec added = more
+    near_misses.append(more)
+    proof stay_listed(added, near_misses, observation.line, log, candidates)
+    prove every each in log.observations[..done] {
+      lists_all_without(near_misses, each.line, log, candidates)
+    } by {
+      stay_listed(before, near_misses, each.line, log, candidates)
     }
+  }
+
+  near_misses
+}
+
+// Returns the candidates that have a period that isn't `known`, with the shortest period first.
+fn new_candidates(evidence: Evidence, known: PeriodSet, edit allowed: Budget) -> List<Candidate> {
+  claim fails or every candidate in result {
+    evidence.has_candidate(candidate)
+      and any period: Period { candidate.periods.holds(period) and not known.holds(period) }
+  }
+
+  claim fails or every theory: Explanation {
+    if evidence.is_fitted_by(theory) and theory.cycles[0] == 0 {
+      known.holds(theory.star.period)
+        or any candidate in result { lists(candidate, theory.cycles, theory.star.period) }
+    }
+  }
+
+  var found = find_candidates(evidence, edit allowed)
+  allowed.spend_time(passes_to_gather * found.sum(candidate => candidate.size()))
+  found.retain(candidate => not known.has_all(candidate.periods))
+  sort_by_period(edit found)
+  found
+}
+
+fn as_near_misses(
+  take found: List<Candidate>,
+  log: Logbook,
+  deleted: Observation,
+  edit allowed: Budget,
+) -> List<NearMiss> {
+  claim fails
+    or (result.size == old found.size and every i in 0..result.size {
+      result[i].line == deleted.line and result[i].candidate == (old found)[i]
+    })
+
+  var near_misses = List<NearMiss>()
+  for done, candidate in take found {
+    invariant near_misses.size == done and every i in 0..done {
+      near_misses[i].line == deleted.line and near_misses[i].candidate == (old found)[i]
+    }
+
+    allowed.set_aside(candidate.size())
+    sighting = left_out(log, deleted, candidate, edit allowed)
+    near_misses.push(NearMiss { line: deleted.line, candidate, sighting })
   }
 
   near_misses
@@ -81,4 +185,59 @@ fn nearest_offset(candidate: Candidate, time: Int, edit allowed: Budget) -> Offs
   }
 
   nearest else panic("a candidate has a region, in which a cycle is tried")
+}
+
+// The harm that must never happen. If her only wrong line is one that may be deleted, and the near
+// misses are counted, the true period is listed.
+pub proof fn one_wrong_line_keeps_the_true_period(
+  text: Str,
+  now: Int,
+  wrong: Int,
+  star: Ephemeris,
+) {
+  claim if parse(text, now) returns log
+      and solve(log.evidence) returns candidates
+      and find(log, candidates) returns near_misses
+      and has_one_wrong_line(text, log.zone, now, wrong, star) {
+    has_period(candidates, star.period) or any miss in near_misses {
+      miss.line == wrong and miss.candidate.periods.holds(star.period)
+    }
+  }
+
+  the_rest_of_the_log_is_true(text, now, wrong, star)
+  if parse(text, now) returns log
+      and solve(log.evidence) returns candidates
+      and find(log, candidates) returns near_misses
+      and has_one_wrong_line(text, log.zone, now, wrong, star) {
+    prove lists_all_without(near_misses, wrong, log, candidates)
+    has_the_true_period(near_misses, wrong, log, candidates, star)
+  }
+}
+
+// Each of a near miss's periods fits every line but the one that it names, all with one epoch.
+pub proof fn a_near_miss_fits_the_other_lines(
+  log: Logbook,
+  candidates: [Candidate],
+  period: Period,
+) {
+  claim if find(log, candidates) returns near_misses {
+    every miss in near_misses {
+      if miss.candidate.periods.holds(period) { fits_all_but(log, miss.line, period) }
+    }
+  }
+
+  if find(log, candidates) returns near_misses {
+    prove every miss in near_misses {
+      if miss.candidate.periods.holds(period) { fits_all_but(log, miss.line, period) }
+    } by {
+      genuine_fits(miss, log, candidates, period)
+    }
+  }
+}
+
+spec fn fits_all_but(log: Logbook, line: Int, period: Period) -> Bool {
+  log.evidence.periods.holds(period) and any star: Ephemeris {
+    star.period == period
+      and every each in log.observations { each.line == line or each.is_fitted_by(star) }
+  }
 }

@@ -48,6 +48,10 @@ spec fn has_sightings(theory: Explanation, sightings: [Span]) -> Bool {
     and every i in 0..sightings.size { theory.star.dims_in(sightings[i], theory.cycles[i]) }
 }
 
+pub spec fn has_period(candidates: [Candidate], period: Period) -> Bool {
+  any candidate in candidates { candidate.periods.holds(period) }
+}
+
 // What it means to be the evidence's candidates, in any order.
 pub spec fn Evidence.is_solved_by(self, candidates: [Candidate]) -> Bool {
   (every candidate in candidates { @has_candidate(candidate) }) and @is_all_listed_in(candidates)
@@ -115,7 +119,7 @@ pub fn sort_by_period(edit candidates: List<Candidate>) {
   candidates.sort_with((a, b) => a.periods.shortest.is_below(b.periods.shortest))
 }
 
-spec fn lists(candidate: Candidate, cycles: [Int], period: Period) -> Bool {
+pub spec fn lists(candidate: Candidate, cycles: [Int], period: Period) -> Bool {
   candidate.cycles == cycles and candidate.periods.holds(period)
 }
 
@@ -369,6 +373,16 @@ pub proof fn the_true_period_is_listed(evidence: Evidence, watched: [Span], trut
 pub proof fn true_evidence_keeps_the_period(evidence: Evidence, star: Ephemeris) {
   claim if evidence.is_true_of(star) and solve(evidence) returns candidates {
     any candidate in candidates { candidate.periods.holds(star.period) }
+  }
+
+  true_evidence_is_fitted(evidence, star)
+}
+
+pub proof fn true_evidence_is_fitted(evidence: Evidence, star: Ephemeris) {
+  claim if evidence.is_true_of(star) {
+    any theory: Explanation {
+      evidence.is_fitted_by(theory) and theory.cycles[0] == 0 and theory.star.period == star.period
+    }
   }
 
   if evidence.is_true_of(star) {

@@ -186,6 +186,11 @@ fn entry_of(line: Str, local_zone: Zone?, now: Int) -> Entry? {
 fn lines_of(text: Str) -> List<Str> { text.trim_prefix("\u{feff}").lines() }
 
 fn Draft.add(edit self, take entry: Entry, line: Int) {
+  claim fails or @has(old entry)
+  claim fails or every other: Entry {
+    if (old self).has(other) { @has(other) }
+  }
+
   match entry {
     :blank => {}
     :zone(named) => set_once(edit @zone, named)

@@ -81,12 +81,10 @@ pub fn find(
   var allowed = limits, near_misses = List<NearMiss>()
   allowed.set_aside(candidates.sum(candidate => candidate.size()))
   for done, observation in log.observations {
-    invariant every miss in near_misses { miss.is_genuine(log, candidates) }
+    // Each line that has been tried has all of its near misses listed.
     invariant every each in log.observations[..done] {
       lists_all_without(near_misses, each.line, log, candidates)
     }
-
-    invariant near_misses.is_empty() or candidates.size + near_misses.size <= 100_000
 
     allowed.spend_time(work_to_sort_a_line * log.observations.size)
     shorter = log.without(observation.line) else continue
@@ -95,15 +93,7 @@ pub fn find(
     more = as_near_misses(found, log, observation, edit allowed)
     prove every miss in more { miss.is_genuine(log, candidates) }
     proof are_all_listed(more, observation.line, log, candidates, shorter)
-    spec before = near_misses
-    spec added = more
     near_misses.append(more)
-    proof stay_listed(added, near_misses, observation.line, log, candidates)
-    prove every each in log.observations[..done] {
-      lists_all_without(near_misses, each.line, log, candidates)
-    } by {
-      stay_listed(before, near_misses, each.line, log, candidates)
-    }
   }
 
   near_misses

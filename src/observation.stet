@@ -58,10 +58,5 @@ pub fn evidence_from(periods: Periods, observations: [Observation]) -> Evidence?
 pub proof fn fits_what_is_in(evidence: Evidence, theory: Explanation) {
   claim every each: Observation {
     if evidence.is_fitted_by(theory) and each.is_in(evidence) { each.is_fitted_by(theory.star) }
-  } by {
-    if evidence.is_fitted_by(theory) and evidence.sightings.find(each.span) is some(index) {
-      cycle = Cycle { number: theory.cycles[index] }
-      prove theory.star.dims_in(each.span, cycle.number)
-    }
   }
 }

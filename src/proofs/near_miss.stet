@@ -20,17 +20,6 @@ proof fn are_all_listed(
   claim lists_all_without(near_misses, line, log, candidates)
 }
 
-proof fn stay_listed(
-  fewer: [NearMiss],
-  more: [NearMiss],
-  line: Int,
-  log: Logbook,
-  candidates: [Candidate],
-) {
-  require lists_all_without(fewer, line, log, candidates), every miss in fewer { more.has(miss) }
-  claim lists_all_without(more, line, log, candidates)
-}
-
 proof fn has_the_true_period(
   near_misses: [NearMiss],
   line: Int,

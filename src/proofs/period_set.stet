@@ -23,7 +23,6 @@ proof fn misses_a_period(runs: [Periods], periods: Periods, started: Int) {
     }
 
     is_in_a_gap(runs, started, shortest)
-    prove periods.holds(shortest)
   } else if runs[started - 1].longest.is_below(periods.longest) {
     low = runs[started - 1].longest
     is_cut = started < runs.size and runs[started].shortest.is_below(periods.longest)
@@ -35,9 +34,7 @@ proof fn misses_a_period(runs: [Periods], periods: Periods, started: Int) {
       denominator: low.denominator + high.denominator,
     }
 
-    prove is_over(between, low) and is_under(between, high)
     is_in_a_gap(runs, started, between)
-    prove periods.holds(between)
   }
 }
 
@@ -55,6 +52,7 @@ proof fn is_in_a_gap(runs: [Periods], next: Int, period: Period) {
   require if next < runs.size { is_under(period, runs[next].shortest) }
   claim not any_holds(runs, period)
 
+  // The runs before it end too soon, and the rest start too late.
   prove every i in 0..next { is_over(period, runs[i].longest) }
   prove every i in next..runs.size { is_under(period, runs[i].shortest) }
 }

@@ -14,7 +14,7 @@ import ./solver {
 }
 import ./span { Span }
 
-const near_miss_budget = Budget { total: 2_000_000_000, per_step: 16_000_000 }
+const near_miss_budget = Budget { total: 1_000_000_000, per_step: 16_000_000 }
 
 // One search can leave these uncounted, but here there's a search for each line.
 const work_to_sort_a_line = 16

@@ -3,6 +3,7 @@ part proofs/near_miss
 
 import ./budget { Budget, TooMuch }
 import ./ephemeris { Ephemeris, Explanation }
+import ./forecast { Forecast }
 import ./fraction { Mixed, Period }
 import ./logbook { Logbook, has_one_wrong_line, parse, the_rest_of_the_log_is_true }
 import ./observation { Observation, fits_what_is_in }
@@ -229,5 +230,28 @@ spec fn fits_all_but(log: Logbook, line: Int, period: Period) -> Bool {
   log.evidence.periods.holds(period) and any star: Ephemeris {
     star.period == period
       and every each in log.observations { each.line == line or each.is_fitted_by(star) }
+  }
+}
+
+// What she's told of a near miss comes true, if the star fits its shorter log as that near miss.
+pub proof fn its_predictions_come_true(
+  log: Logbook,
+  candidates: [Candidate],
+  star: Ephemeris,
+  window: Span,
+  precision: Size,
+) {
+  claim if find(log, candidates) returns near_misses {
+    every miss in near_misses {
+      if Forecast(miss.candidate, window, precision) returns forecast
+          and log.without(miss.line) is some(shorter)
+          and shorter.is_fitted_as(miss.candidate, star) {
+        forecast.prediction(window).is_true_of(star, window)
+      }
+    }
+  }
+
+  prove every forecast: Forecast {
+    if forecast.allows_for(star, window, precision) { forecast.allows_for(star, window, 0) }
   }
 }

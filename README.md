@@ -34,6 +34,39 @@ Without `--now`, it plans from the present. `--nights N` looks N nights ahead in
 `-` reads the log from standard input. It exits with 1 if no period fits, with 2 for a mistake in
 the log or the command line, and with 3 if there are too many possibilities.
 
+## Near misses
+One wrong line can lose the true period. So if nothing fits, each `seen` or `quiet` line is left out
+in turn, apart from your only sighting. A candidate of that shorter log is a near miss, unless the
+whole log's candidates have all of its periods. A wrong line can also leave a believable list, so
+`--doubt` looks for near misses even if some periods fit. They never change the exit code.
+
+    tmp/eclipses examples/fast_clock.txt --now 2027-01-07T12:00:00Z
+
+```
+No period in the range fits 6 sightings and 0 quiet stretches.
+Look for a mistyped time, or widen the range or the uncertainties.
+
+Leaving out one line gives 2 near misses.
+
+#  Line  Off by      Period in days          Exactly                 Cycle of each sighting
+1  7     0h51m late  1.4336283 to 1.4336745  162/113 to 31105/21696  0 30 - 196 272 452
+2  7     0h51m late  2.8672566 to 2.8673489  324/113 to 31105/10848  0 15 - 98 136 226
+
+Best of 2 upcoming windows: 2027-01-09 18:00 to 2027-01-10 02:00 UTC
+Whether you see no dimming or time one to +- 10m, at most 1 of these 2 will be left.
+
+#1  dims  2027-01-09 19:17 to 19:32 UTC
+No dimming for #2.
+```
+
+`Line` is the line that was left out. If it's a sighting, its cycle is `-`, and `Off by` is how far
+the time that you wrote is from the nearest at which that near miss may dim, rounded down to the
+minute. `late` means that yours is after it. The advice treats near misses as more candidates, and
+calls them all possibilities, so that your next night can show which line is wrong.
+
+Only one line is left out at a time, so two wrong lines can still lose the period. So can a wrong
+`period` or `zone` line.
+
 ## The log
 The `zone` line comes first, and the rest may be in any order. `#` starts a comment.
 
@@ -63,11 +96,16 @@ list and exits with 3. Check your years, raise the shortest period or tighten th
 only choosing a window is too much work, you get the whole list, a line that says so, and exit code
 0. Raise the shortest period, or offer fewer windows.
 
+If candidates and near misses together pass 100,000, or finding the near misses is too much work,
+you get `There's too much to check for near misses.` in place of all of them. Any advice is then for
+the candidates alone.
+
 Work is counted and not timed, so the limits are the same on every machine.
 
 | Job | One step | Most units in a step | Most units in all |
 |-|-|-|-|
 | Finding the candidates | A sighting or a quiet stretch | 16 million | 2 billion |
+| Finding the near misses | The same, in each shorter log | 16 million, less the rows so far | 1 billion |
 | Choosing a window | A window | 50 million | 3 billion |
 
 A step tries each cycle that could fall there, for each possibility that's still open. A try costs 8
@@ -76,9 +114,14 @@ the search, it also costs one for each sighting so far. A window costs an extra 
 possibility, and more if a very vague sighting reaches it. One that ties for the lowest count is
 added to the total five more times.
 
+Each shorter log is searched afresh. It also costs 16 units for each `seen` or `quiet` line of the
+log, and four tries for each possibility that it ends with or cycle that's tried for `Off by`. Each
+candidate or near miss that's to be listed takes the size of a try off the limit for a step. Finding
+the one wrong sighting of 40, with 900 quiet lines and `period 12h to 10d`, takes under a second.
+
 Two sightings two years apart, with periods from an hour up, give 15,000 candidates in under a
 second. From 10 minutes up, they give 93,000, and 30 nights then take 1 billion units and about 7
-seconds. On the same machine, the dearest logs that were tried took under 25 seconds and 850 MB.
+seconds. On the same machine, the dearest logs that were tried took under 30 seconds and 850 MB.
 Sightings are taken in order of time, so a long gap between the first two can be too much work even
 if later ones would leave few candidates.
 
@@ -105,15 +148,31 @@ good log, and naming the right line of a bad one.
 - The candidates are in order of their shortest periods, and there are at most 100,000.
 - If the search gives up, the exit code is 3, and neither a list nor "No period fits" is written.
 
+**The near misses,** if they're counted
+- If your only wrong line is a `seen` or `quiet` line, and isn't your only sighting, the true period
+  is in a candidate, or in a near miss that names that line.
+- Every period of a near miss is in your range, and fits all of your other `seen` and `quiet` lines
+  with one starting time. At least one of its periods is in no candidate.
+- Every period that fits a shorter log is in a candidate, or in a near miss that names that line and
+  has those cycle numbers.
+- With the candidates, there are at most 100,000.
+- They're looked for whenever nothing fits, and don't change the exit code. If that gives up, no
+  count or table of them is written.
+
+`Off by`, the place of the `-`, the order of the rows, following `--doubt`, and the line that says
+there's too much to check are only tested.
+
 **The predictions,** if the star fits your log at a candidate's cycle numbers and periods
 - "No dimming" for that candidate means that it won't dim in the window, even at either end.
 - "dims" means that it will.
 - With "dims" or "may dim", each dimming in the window is within the predicted times. Only the first
   12 predictions are printed.
 
-That the predictions are no vaguer than they need be is only tested.
+The same goes for a near miss, if the star fits its shorter log. That the predictions are no vaguer
+than they need be is only tested.
 
-**The window,** unless choosing is too much work, in which case none is named
+**The window,** unless choosing is too much work, in which case none is named. Near misses that were
+listed count as candidates here.
 - The windows on offer are what's still to come of those that you listed, and of the next nights.
   None of them is left out.
 - A night starts and ends when your clock shows your nightly hours. That leaves out a time that the
@@ -135,6 +194,8 @@ times are rounded outward, so it may include a candidate that misses by less tha
 
 ## What's only tested
 - Reading lines and time zones, on generated logs in any order and style, and on damaged ones.
+- Near misses, against deleting each line by hand, and `Off by`, against asking the solver whether a
+  dimming could be nearer. test/wrong_line.py finds the wrong sighting in 30 logs of 942 lines.
 - That predicted times are as narrow as they can be, against narrowing the candidate at each end.
 - That a count isn't too high, against solving again after each possible outcome, with one to five
   sightings and up to four quiet stretches.
@@ -143,4 +204,5 @@ times are rounded outward, so it may include a candidate that misses by less tha
   to help, on examples.
 - Printing, on examples and by reading the output back for a simulated star and generated windows.
 - The limits, on logs on either side of them in test/limits.sh. slow/runaway.py, which is run by
-  hand, scales up 32 kinds of log until the program gives up, and checks each run's time and memory.
+  hand, scales up 42 kinds of log until the program gives up, with and without `--doubt`, and checks
+  each run's time and memory.

@@ -134,8 +134,9 @@ def run(program, kind, scale, options):
         log.write("\n".join(["zone UTC"] + lines))
         log.seek(0)
         command = [program, "-", "--now", "2027-01-07T12:00:00Z", "--nights", str(nights)]
+        command += options
         start = time.monotonic()
-        child = subprocess.Popen(command + options, stdin=log, stdout=out, stderr=subprocess.DEVNULL)
+        child = subprocess.Popen(command, stdin=log, stdout=out, stderr=subprocess.DEVNULL)
         while not (ended := os.wait4(child.pid, os.WNOHANG))[0]:
             if time.monotonic() - start > MAX_SECONDS or resident_mb(child.pid) > MAX_MB:
                 os.kill(child.pid, signal.SIGKILL)

@@ -41,3 +41,7 @@ expect_text out 'period 12h to 10d'
 expect_exit 0 "$PROGRAM" "$(dirname "$0")/../examples/star.txt" --now 2027-01-07T12:00:00Z
 expect_text out '4  2.8672658 to 2.8673581  311041/108480 to 311051/108480  0 98 136 226'
 expect_text out 'Best of 30 upcoming windows: 2027-01-19 20:00 to 2027-01-20 02:00 CET'
+
+# Its example of near misses.
+expect_exit 1 "$PROGRAM" "$(dirname "$0")/../examples/fast_clock.txt" --now 2027-01-07T12:00:00Z
+expect_text out '2  7     0h51m late  2.8672566 to 2.8673489  324/113 to 31105/10848  0 15 - 98'

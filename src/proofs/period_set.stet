@@ -52,7 +52,9 @@ proof fn is_in_a_gap(runs: [Periods], next: Int, period: Period) {
   require if next < runs.size { is_under(period, runs[next].shortest) }
   claim not any_holds(runs, period)
 
-  // The runs before it end too soon, and the rest start too late.
+  // The runs before it end too soon.
   prove every i in 0..next { is_over(period, runs[i].longest) }
+
+  // The rest start too late.
   prove every i in next..runs.size { is_under(period, runs[i].shortest) }
 }

@@ -1,7 +1,12 @@
 # Notes
 
 ## Open questions
-None.
+- Some clocks' short names are numbers, so in São Paulo the advice ends in `02:00 -03`. Is that a
+  range, under rule 7? For now it isn't, in a `quiet` or `window` line, if a space comes first and
+  it's exactly the clock's name at that time. Otherwise no window could be pasted there.
+- If the start has an offset, as in `quiet 2026-12-29T01:00Z to 23:00`, is "the start's date" the one
+  that's written, or the one on her clock? For now it's the one that's written. The end is on her
+  clock, just as if she had written that date before it.
 
 ## Rules that must always hold
 1. Every period in a candidate puts each of my sightings within its uncertainty, at the whole cycle
@@ -24,6 +29,9 @@ None.
 12. A near miss fits every line but the one that it names. It's never listed among the candidates,
     which still fit every line.
 13. Giving up never looks like fewer near misses, or none.
+14. A window that I paste from the advice, just as it was printed, means that very window.
+15. A stretch with its end's date left out gives the same answer as when I write it in full.
+16. A log that was accepted before short names and ends without a date gives the same answer.
 
 ## Other rules
 - A dimming is one instant, its middle. A stretch in which she saw nothing only rules out a period
@@ -51,9 +59,20 @@ None.
   second, and the chosen window is printed exactly, with seconds if it has any.
 - The advice shows the first 12 predicted dimmings, rounded outward to the minute, and counts the
   rest. The list of candidates is never cut short.
-- A sighting or quiet stretch in the future is refused. So is a local time that the clocks skipped
-  or repeated, unless it has an offset, and a time or length that's finer than a millisecond. A
-  length is read to the nanosecond.
+- A sighting or quiet stretch in the future is refused. So is a local time that the clocks skipped,
+  unless it has an offset, or that they repeated, unless an offset or a short name says which is
+  meant. So is a time or length that's finer than a millisecond. A length is read to the nanosecond.
+- Whether an end without a date is before its start goes by the instant, so `02:45 CEST to 02:15 CET`
+  is half an hour. If it's a repeated time that may or may not be before the start, it's refused.
+- An end without a date may be `24:00`, or have an offset. Having no `T`, one that's behind UTC
+  needs a zone's name in brackets.
+- A short name has to be the one that her clock has at that time, in the same capitals. So `CEST` in
+  January is refused, and so is `UTC` in Berlin. An offset before it has to be her clock's too. A
+  name such as `+03` is always read as an offset.
+- The end's short name also says which of a repeated start is meant, if that has none of its own.
+  The start's says nothing about the end.
+- If the clocks went back and kept their name, as Moscow's did in 2014, a repeated time needs an
+  offset even if it was pasted. Rule 6 outranks rule 14 there, since two times are printed alike.
 - The one thing that may be finer than a millisecond is an end of the `period` range that's just a
   number of days, with up to seven decimal places and any zeros after them. It's read exactly.
 - An offset outside -12:00 to +14:00 is refused. So is a line with a lone CR or a Unicode line break

@@ -3,7 +3,7 @@ part proofs/logbook
 
 import time
 import tzdata
-import zone { Zone }
+import zone { ParsedTime, Zone }
 import ./ephemeris { Cycle, Ephemeris }
 import ./fraction { Fraction, Periods }
 import ./observation { Observation, comes_from, evidence_from }
@@ -276,9 +276,38 @@ fn parse_sighting(text: Str, local_zone: Zone, now: Int) -> Span {
 fn parse_stretch(text: Str, local_zone: Zone) -> Span {
   (from, to) = ends_of(text)
   start = parse_time(from, local_zone)
-  end = parse_time(to, local_zone)
+  dated = if is_time_of_day(to) { with_date(to, written_date(from), start, local_zone) } else { to }
+  end = parse_time(dated, local_zone)
   if end <= start { fail Problem.backwards }
   Span { start, end }
+}
+
+fn is_time_of_day(text: Str) -> Bool { text.get(2) == ':' }
+
+const date_ends = ascii_set(" Tt")
+
+// The time is left out, since 24:00 would move the date on.
+fn written_date(text: Str) -> time.Date {
+  date = text[..text.find_in(date_ends) else text.size]
+  (zone.parse_iso8601(date) else fail Problem.bad_time).local_time().date
+}
+
+// Writes a stretch's end in full: on the start's date, unless that would put it before the start.
+fn with_date(end: Str, date: time.Date, start: Int, local_zone: Zone) -> Text {
+  same_day = "{date} {end}"
+  if not is_before(parse_stamp(same_day), start, local_zone) { return same_day }
+  "{date.plus_days(1) else fail Problem.bad_time} {end}"
+}
+
+// A time that the clocks repeated is only before `start` if it was both times.
+fn is_before(stamp: ParsedTime, start: Int, local_zone: Zone) -> Bool {
+  match stamp.moment_in(local_zone) {
+    :unique(moment) | :ambiguous(_, moment) => moment.ms() < start
+    :skipped(_, _) => {
+      (wall, at_start) = (stamp.local_time(), local_zone.to_local(Moment.from_ms(start)))
+      (wall.date, wall.time) < (at_start.date, at_start.time)
+    }
+  }
 }
 
 fn parse_hours(text: Str) -> Hours {
@@ -303,6 +332,14 @@ fn ends_of(text: Str) -> (Str, Str) {
 }
 
 fn parse_time(text: Str, local_zone: Zone) -> Int {
+  match parse_stamp(text).moment_in(local_zone) {
+    :unique(moment) => moment.ms()
+    :ambiguous(_, _) => fail Problem.repeated_time
+    :skipped(_, _) => fail Problem.skipped_time
+  }
+}
+
+fn parse_stamp(text: Str) -> ParsedTime {
   // ISO 8601 would take a date by itself to mean midnight.
   if not text.has(':') { fail Problem.bad_time }
   parsed = zone.parse_iso8601(text) else fail Problem.bad_time
@@ -314,12 +351,7 @@ fn parse_time(text: Str, local_zone: Zone) -> Int {
   }
 
   if looks_like_a_range(text) { fail Problem.like_a_range }
-
-  match parsed.moment_in(local_zone) {
-    :unique(moment) => moment.ms()
-    :ambiguous(_, _) => fail Problem.repeated_time
-    :skipped(_, _) => fail Problem.skipped_time
-  }
+  parsed
 }
 
 // 01:00-02:00 is only a time and its offset if it's joined to its date by a T, or has a zone's name

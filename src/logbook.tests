@@ -112,6 +112,59 @@ test "quiet stretches that touch are one, and a break between them is kept" {
   ]
 }
 
+fn zone_named(name: Str) -> Zone { tzdata.load(name) else panic("that's a zone") }
+
+fn in_berlin(stretch: Str) -> Span { parse_stretch(stretch, zone_named("Europe/Berlin")) }
+
+test "an end without a date is on the start's, or else on the next" {
+  (start, date, end) = each(
+    ("2026-12-28 20:00", "2026-12-28", "23:00"),
+    ("2026-12-31 22:00", "2027-01-01", "02:00"),
+    ("2028-02-28 22:00", "2028-02-29", "00:00"),
+    ("2026-12-28 20:00:30", "2026-12-28", "20:00:30.001"),
+    ("2026-12-28 20:00:30", "2026-12-29", "20:00"),
+    ("2026-12-28 20:00", "2026-12-28", "24:00"),
+    ("2026-12-28 24:00", "2026-12-29", "02:00"),
+    ("2026-W53-1 20:00", "2026-12-28", "23:00"),
+    ("2026-12-28t20:00", "2026-12-28", "23:00"),
+    // An offset belongs to its own end, and the start's date is the one that's written.
+    ("2026-12-28T20:00Z", "2026-12-29", "20:30"),
+    ("2026-12-28 20:00", "2026-12-28", "19:30Z"),
+    ("2026-12-29T01:00+09:00", "2026-12-29", "23:00"),
+    // The clocks change in the night, or did so earlier on the start's date.
+    ("2026-03-28 22:00", "2026-03-29", "04:00"),
+    ("2026-10-24 22:00", "2026-10-25", "04:00"),
+    ("2026-03-29 03:00", "2026-03-30", "02:30"),
+    ("2026-10-25 22:00", "2026-10-26", "02:30"),
+    ("2026-10-25 02:45+01:00", "2026-10-26", "02:15"),
+    ("2026-10-25 02:45+02:00", "2026-10-25", "02:15+01:00"),
+  )
+  expect in_berlin("{start} to {end}") == in_berlin("{start} to {date} {end}")
+}
+
+test "an end without a date is refused as it would be with one" {
+  (stretch, problem) = each(
+    ("2026-12-28 20:00 to 20:00", Problem.backwards),
+    ("2026-12-28 20:00 to 20:00:00", Problem.backwards),
+    ("2026-12-28 20:00 to 19:00Z", Problem.backwards),
+    ("2026-12-28 24:00 to 24:00", Problem.backwards),
+    ("2026-12-28 24:00 to 00:00", Problem.backwards),
+    ("20:00 to 23:00", Problem.bad_time),
+    ("20:00 to 2026-12-28 23:00", Problem.bad_time),
+    ("2026-12-28 20:00 to 23", Problem.bad_time),
+    ("2026-12-28 20:00 to 25:00", Problem.bad_time),
+    ("9999-12-31 20:00 to 02:00", Problem.bad_time),
+    ("2026-12-28 20:00 to 23:00:00.0001", Problem.too_fine),
+    ("2026-12-28T20:00 to 01:00-02:00", Problem.like_a_range),
+    ("2026-12-28 20:00 to 22:00-23:00", Problem.bad_offset),
+    ("2026-03-28 22:00 to 02:30", Problem.skipped_time),
+    ("2026-03-29 01:45 to 02:30", Problem.skipped_time),
+    ("2026-10-24 22:00 to 02:30", Problem.repeated_time),
+    ("2026-10-25 02:45+02:00 to 02:15", Problem.repeated_time),
+  )
+  expect in_berlin(stretch) fails (problem)
+}
+
 test "reads when she can watch" {
   lines = """
     seen 2026-01-04 21:30 +- 10m
@@ -151,6 +204,8 @@ test "a line that can't be read is named" {
     ("nightly 21:00 to 02:00:00.0005", Problem.too_fine),
     ("seen 2027-01-07 13:01 +- 10m", Problem.in_the_future),
     ("quiet 2027-01-07 12:00 to 2027-01-07 13:01", Problem.in_the_future),
+    ("quiet 2027-01-07 12:00 to 13:01", Problem.in_the_future),
+    ("quiet 2027-01-07 12:00 to 11:00", Problem.in_the_future),
     ("quiet 2026-01-05 21:00", Problem.no_range),
     ("quiet 2026-01-05 21:00 to 2026-01-05 02:00", Problem.backwards),
     ("quiet 2026-01-05 21:00 to 2026-01-05 21:00", Problem.backwards),
@@ -341,6 +396,14 @@ test "a line that has lost or gained a word is named, wherever it is" (
   index = 2 + Int(which.0) % (texts.size - 2)
   var words = texts[index].cut('#').0.words().map(word => "{word}")
   at = Int(which.1) % words.size
+
+  // The date of a stretch's end is the one word that may be left out.
+  if is_lost and words.size == 6 and at == 4 {
+    start = words[1..4].join(" ")
+    expect in_berlin("{start} {words[5]}") == in_berlin("{start} {words[4]} {words[5]}")
+    return
+  }
+
   if is_lost { _ = words.remove(at) } else { words.insert(at + 1, "maybe") }
   texts[index] = words.join(" ")
   expect read(texts.join("\n")) fails Mistake { line: (index + 1), .. }

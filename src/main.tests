@@ -604,6 +604,65 @@ test "refuses a range that ends at her own zone's offset" with scenarios {
   })
 }
 
+test "an end without a date may be in the next day or year" with scenarios {
+  with_tool(() => {
+    log = """
+      zone UTC
+      period 1d to 7d
+      seen 2026-12-22 01:00 +- 10m
+      seen 2026-12-28 01:00 +- 10m
+      quiet 2026-12-30 22:00 to 02:00
+      quiet 2026-12-31 22:00 to 02:00
+      window 2027-01-10 22:00 to 03:00
+      window 2027-01-13 18:00 to 00:30
+      """
+    expected = """
+      2 candidates fit 2 sightings and 2 quiet stretches.
+
+      #  Period in days          Exactly             Cycle of each sighting
+      1  1.1972222 to 1.2027778  431/360 to 433/360  0 5
+      2  5.9861111 to 6.0138889  431/72 to 433/72    0 1
+
+      Best of 2 upcoming windows: 2027-01-13 18:00 to 2027-01-14 00:30 UTC
+      Whether you see no dimming or time one to +- 10m, at most 1 of these 2 will be left.
+
+      #1  dims  2027-01-13 19:06 to 21:18 UTC
+      No dimming for #2.
+
+      """
+    expect run_command("- {in_2027}", input: log) == CommandResult { stdout: expected }
+  })
+}
+
+test "refuses an end that's the same as the start" with scenarios {
+  with_tool(() => {
+    log = """
+      zone UTC
+      period 1d to 7d
+      seen 2026-12-20 23:00 +- 10m
+      seen 2026-12-26 23:00 +- 10m
+      quiet 2026-12-28 20:00 to 20:00
+      """
+    expect run_command("- {in_2027}", input: log)
+      == refusal("line 5: a stretch has to end after it starts")
+  })
+}
+
+test "refuses a start without a date" with scenarios {
+  with_tool(() => {
+    log = """
+      zone UTC
+      period 1d to 7d
+      seen 2026-12-20 23:00 +- 10m
+      seen 2026-12-26 23:00 +- 10m
+      window 2027-01-10 20:00 to 23:00
+      quiet 20:00 to 23:00
+      """
+    expect run_command("- {in_2027}", input: log)
+      == refusal("line 6: {logbook.Problem.bad_time.message}")
+  })
+}
+
 test "a printed period can be pasted back" with scenarios {
   with_tool(() => {
     log = """

@@ -38,6 +38,7 @@ pub table Problem | message: Str {
   bad_hours       | "expected two times of day, such as `21:00 to 02:30`"
   repeated_time   | "the clocks showed that time twice, so add T and offset: 2026-11-01T01:30-05:00"
   skipped_time    | "the clocks skipped that time"
+  wrong_name      | "a time may only be followed by your clock's short name at that time"
   bad_duration    | "expected a length of time, such as 90s, 10m, 1h30m or 2.5d"
   too_fine        | "times and lengths have to be whole milliseconds"
   bad_periods     | "the shortest period comes first, and has to be more than zero"
@@ -275,11 +276,45 @@ fn parse_sighting(text: Str, local_zone: Zone, now: Int) -> Span {
 
 fn parse_stretch(text: Str, local_zone: Zone) -> Span {
   (from, to) = ends_of(text)
-  start = parse_time(from, local_zone)
+  start = parse_bound(from).instant(local_zone)
   dated = if is_time_of_day(to) { with_date(to, written_date(from), start, local_zone) } else { to }
-  end = parse_time(dated, local_zone)
+  end = parse_bound(dated).instant(local_zone)
   if end <= start { fail Problem.backwards }
   Span { start, end }
+}
+
+// One end of a stretch, and any short name that follows it, such as CET or -03.
+data Bound { stamp: ParsedTime, name: Text? = none }
+
+// The last word is only taken for a name if it can't be read as a part of the time.
+fn parse_bound(text: Str) -> Bound {
+  stamp = parse_stamp(text) catch problem {
+    if problem is not :bad_time | :like_a_range { fail problem }
+    (rest, some(name)) = text.cut_last(' ') else fail problem
+    if not rest.has(':') or name.has(':') { fail problem }
+    return Bound { stamp: parse_stamp(rest), name }
+  }
+
+  Bound { stamp }
+}
+
+fn Bound.instant(self, local_zone: Zone) -> Int {
+  name = @name else return instant_of(@stamp, local_zone)
+  showings: List<Moment> = match local_zone.to_moment(@stamp.local_time()) {
+    :unique(moment) => [moment]
+    :ambiguous(first, last) => [first, last]
+    :skipped(_, _) => fail Problem.skipped_time
+  }
+
+  match showings.filter(moment => @agrees_with(local_zone.offset_at(moment))) {
+    [moment] => moment.ms()
+    [] => fail if name.starts_with("-") { Problem.like_a_range } else { Problem.wrong_name }
+    else => fail Problem.repeated_time
+  }
+}
+
+fn Bound.agrees_with(self, clock: zone.Offset) -> Bool {
+  @name == clock.name and (@stamp.offset is none or @stamp.offset == clock.seconds)
 }
 
 fn is_time_of_day(text: Str) -> Bool { text.get(2) == ':' }
@@ -295,12 +330,17 @@ fn written_date(text: Str) -> time.Date {
 // Writes a stretch's end in full: on the start's date, unless that would put it before the start.
 fn with_date(end: Str, date: time.Date, start: Int, local_zone: Zone) -> Text {
   same_day = "{date} {end}"
-  if not is_before(parse_stamp(same_day), start, local_zone) { return same_day }
+  if not parse_bound(same_day).is_before(start, local_zone) { return same_day }
   "{date.plus_days(1) else fail Problem.bad_time} {end}"
 }
 
-// A time that the clocks repeated is only before `start` if it was both times.
-fn is_before(stamp: ParsedTime, start: Int, local_zone: Zone) -> Bool {
+fn Bound.is_before(self, start: Int, local_zone: Zone) -> Bool {
+  at = @instant(local_zone) catch _ { return is_wholly_before(@stamp, start, local_zone) }
+  at < start
+}
+
+// This is for a time that isn't one instant on the start's date, though it may be on the next.
+fn is_wholly_before(stamp: ParsedTime, start: Int, local_zone: Zone) -> Bool {
   match stamp.moment_in(local_zone) {
     :unique(moment) | :ambiguous(_, moment) => moment.ms() < start
     :skipped(_, _) => {
@@ -331,8 +371,10 @@ fn ends_of(text: Str) -> (Str, Str) {
   (from, to)
 }
 
-fn parse_time(text: Str, local_zone: Zone) -> Int {
-  match parse_stamp(text).moment_in(local_zone) {
+fn parse_time(text: Str, local_zone: Zone) -> Int { instant_of(parse_stamp(text), local_zone) }
+
+fn instant_of(stamp: ParsedTime, local_zone: Zone) -> Int {
+  match stamp.moment_in(local_zone) {
     :unique(moment) => moment.ms()
     :ambiguous(_, _) => fail Problem.repeated_time
     :skipped(_, _) => fail Problem.skipped_time

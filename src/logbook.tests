@@ -84,6 +84,21 @@ test "in no zone is a range taken for one time" (from: Quarter, summer: Bool) {
   }
 }
 
+test "nor is a range taken for one end of a stretch" (from: Quarter, to: Quarter) {
+  (name, short_name) = each(("UTC", "UTC"), ("America/New_York", "EST"), ("America/Lima", "-05"))
+  local_zone = zone_named(name)
+  for end in [clock_text(to), "05:00"] {
+    for tail in ["-{end}", " -{end}", " - {end}", "-{end[..2]}", " -{end.replace(":", "")}"] {
+      for remark in ["", " {short_name}"] {
+        range = clock_text(from) + tail + remark
+        expect parse_stretch("2026-01-04 {range} to 2026-01-09 12:00", local_zone) fails _
+        expect parse_stretch("2026-01-01 12:00 to 2026-01-04 {range}", local_zone) fails _
+        expect parse_stretch("2026-01-01T12:00 to {range}", local_zone) fails _
+      }
+    }
+  }
+}
+
 test "the form that's shown for a repeated time is accepted on either side of UTC" {
   (name, date, clock, offset) = each(
     ("America/New_York", "2026-11-01", "01:30", "-04:00"),
@@ -165,6 +180,64 @@ test "an end without a date is refused as it would be with one" {
   expect in_berlin(stretch) fails (problem)
 }
 
+test "her clock's short name may follow either end, and says which of a repeated time is meant" {
+  (stretch, start, end) = each(
+    ("2026-12-28 20:00 CET to 2026-12-29 02:00", "2026-12-28T19:00", "2026-12-29T01:00"),
+    ("2026-07-04 22:00 CEST to 02:00:00 CEST", "2026-07-04T20:00", "2026-07-05T00:00"),
+    ("2026-12-28T20:00+01:00 CET to 23:00", "2026-12-28T19:00", "2026-12-28T22:00"),
+    ("2026-03-28 22:00 CET to 04:00 CEST", "2026-03-28T21:00", "2026-03-29T02:00"),
+    ("2026-10-24 22:00 to 04:00 CET", "2026-10-24T20:00", "2026-10-25T03:00"),
+    ("2026-10-24 22:00 to 02:30 CEST", "2026-10-24T20:00", "2026-10-25T00:30"),
+    ("2026-10-24 22:00 to 02:30 CET", "2026-10-24T20:00", "2026-10-25T01:30"),
+    ("2026-10-24 22:00 CEST to 21:30 CET", "2026-10-24T20:00", "2026-10-25T20:30"),
+    ("2026-10-25 02:30 CEST to 02:30 CET", "2026-10-25T00:30", "2026-10-25T01:30"),
+    ("2026-10-25 02:45 CEST to 02:15 CET", "2026-10-25T00:45", "2026-10-25T01:15"),
+  )
+  expect in_berlin(stretch) == Span { start: utc(start), end: utc(end) }
+}
+
+test "a name that isn't her clock's at that time is refused" {
+  (stretch, problem) = each(
+    ("2026-12-28 20:00 to 23:00 CEST", Problem.wrong_name),
+    ("2026-12-28 20:00 to 23:00 UTC", Problem.wrong_name),
+    ("2026-12-28 20:00 to 23:00 cet", Problem.wrong_name),
+    ("2026-12-28 20:00 to 11:00 PM", Problem.wrong_name),
+    ("2026-12-28 20:00 EST to 23:00 CET", Problem.wrong_name),
+    ("2026-12-28 20:00 to 23:00Z CET", Problem.wrong_name),
+    ("2026-10-24 22:00 to 04:00 CEST", Problem.wrong_name),
+    ("2026-10-25 02:15 CET to 02:45 CEST", Problem.wrong_name),
+    ("2026-12-28 20:00 to 23:00 CET CET", Problem.bad_time),
+    ("2026-12-28 20:00 to 23:00CET", Problem.bad_time),
+    ("2026-12-28 20:00 to 2026-12-29 CET", Problem.bad_time),
+    ("2026-12-28 20:00 to 20:00 CET", Problem.backwards),
+    ("2026-03-28 22:00 to 02:30 CET", Problem.skipped_time),
+    ("2026-10-24 22:00 CEST to 02:30", Problem.repeated_time),
+  )
+  expect in_berlin(stretch) fails (problem)
+}
+
+test "a name that's a number behind UTC is only read if it's her clock's" {
+  sao_paulo = zone_named("America/Sao_Paulo")
+  start = each("2026-12-28 20:00 to", "2026-12-28 20:00 -03 to 2026-12-29")
+  expect parse_stretch("{start} 02:00 -03", sao_paulo)
+    == Span { start: utc("2026-12-28T23:00"), end: utc("2026-12-29T05:00") }
+  for tail in ["-03", "-03:00", " -03:00", " -0300", " -04", "-03:00 -03"] {
+    expect parse_stretch("{start} 02:00{tail}", sao_paulo) fails :like_a_range
+  }
+}
+
+test "a name that's a number ahead of UTC is still an offset" {
+  local_zone = zone_named(each("Europe/Istanbul", "Europe/Berlin"))
+  expect parse_stretch("2026-12-28 20:00 +03 to 2026-12-29 02:00 +03", local_zone)
+    == Span { start: utc("2026-12-28T17:00"), end: utc("2026-12-28T23:00") }
+}
+
+test "a repeated time is refused if the clock had the same name both times" {
+  moscow = zone_named("Europe/Moscow")
+  expect parse_stretch("2014-10-25 22:00 to 01:30 MSK", moscow) fails :repeated_time
+  expect parse_stretch("2014-10-25 22:00 to 01:30+03:00 MSK", moscow).end == utc("2014-10-25T22:30")
+}
+
 test "reads when she can watch" {
   lines = """
     seen 2026-01-04 21:30 +- 10m
@@ -210,6 +283,8 @@ test "a line that can't be read is named" {
     ("quiet 2026-01-05 21:00 to 2026-01-05 02:00", Problem.backwards),
     ("quiet 2026-01-05 21:00 to 2026-01-05 21:00", Problem.backwards),
     ("window 2027-02-01 21:00 to 2027-02-01 02:00", Problem.backwards),
+    ("seen 2026-01-04 21:30 CET +- 10m", Problem.bad_time),
+    ("nightly 21:00 to 02:30 CET", Problem.bad_hours),
     ("nightly 9pm to 2am", Problem.bad_hours),
   )
   expect read(header + line) fails Mistake { line: 3, problem: (problem) }

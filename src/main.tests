@@ -663,6 +663,158 @@ test "refuses a start without a date" with scenarios {
   })
 }
 
+test "a window can be pasted with its clock's name" with scenarios {
+  with_tool(() => {
+    log = """
+      zone Europe/Berlin
+      period 1d to 7d
+      seen 2026-12-20 23:00 +- 10m
+      seen 2026-12-26 23:00 +- 10m
+      quiet 2026-12-29 20:00 to 2026-12-30 02:00 CET
+      window 2027-01-09 20:00 to 2027-01-10 02:00 CET
+      """
+    expected = """
+      3 candidates fit 2 sightings and 1 quiet stretch.
+
+      #  Period in days          Exactly             Cycle of each sighting
+      1  1.1972222 to 1.2027778  431/360 to 433/360  0 5
+      2  1.9953703 to 2.0046297  431/216 to 433/216  0 3
+      3  5.9861111 to 6.0138889  431/72 to 433/72    0 1
+
+      Best of 1 upcoming window: 2027-01-09 20:00 to 2027-01-10 02:00 CET
+      Whether you see no dimming or time one to +- 10m, at most 2 of these 3 will be left.
+
+      #2  dims  2027-01-09 22:03 to 23:57 CET
+      No dimming for #1, #3.
+
+      """
+    expect run_command("- {in_2027}", input: log) == CommandResult { stdout: expected }
+  })
+}
+
+test "a pasted window may have no date at its end, or seconds" with scenarios {
+  with_tool(() => {
+    log = """
+      zone UTC
+      period 1d to 7d
+      seen 2026-12-20 23:00 +- 10m
+      seen 2026-12-26 23:00 +- 10m
+      quiet 2026-12-28 20:00 to 23:45 UTC  # pasted
+      window 2027-01-07 21:00 to 23:59:30
+      window 2027-01-10 21:00 to 01:30:30
+      """
+    expected = """
+      4 candidates fit 2 sightings and 1 quiet stretch.
+
+      #  Period in days          Exactly             Cycle of each sighting
+      1  1.1972222 to 1.2027778  431/360 to 433/360  0 5
+      2  1.4965277 to 1.5034723  431/288 to 433/288  0 4
+      3  2.9930555 to 3.0069445  431/144 to 433/144  0 2
+      4  5.9861111 to 6.0138889  431/72 to 433/72    0 1
+
+      Best of 2 upcoming windows: 2027-01-10 21:00 to 2027-01-11 01:30:30 UTC
+      Whether you see no dimming or time one to +- 10m, at most 2 of these 4 will be left.
+
+      #2  dims  2027-01-10 22:00 to 2027-01-11 00:00 UTC
+      #3  dims  2027-01-10 22:00 to 2027-01-11 00:00 UTC
+      No dimming for #1, #4.
+
+      """
+    expect run_command("- {in_2027}", input: log) == CommandResult { stdout: expected }
+  })
+}
+
+test "short stretches join, and are left out one at a time" with scenarios {
+  with_tool(() => {
+    log = """
+      zone Europe/Berlin
+      period 2d to 4d
+      seen 2026-12-20 23:00 +- 10m
+      seen 2026-12-26 23:00 +- 10m
+      quiet 2026-12-22 21:00 to 00:00 CET
+      quiet 2026-12-23 22:00 to 23:00
+      quiet 2026-12-23 23:00 to 01:00
+      window 2027-01-10 19:00 to 00:30 CET
+      """
+    expected = """
+      No period in the range fits 2 sightings and 2 quiet stretches.
+      Look for a mistyped time, or widen the range or the uncertainties.
+
+      Leaving out one line gives 7 near misses.
+
+      #  Line  Off by       Period in days          Exactly             Cycle of each sighting
+      1  3     2h55m late   2.0381944 to 2.9236112  587/288 to 421/144  - 0
+      2  3     1h50m late   3.0347222 to 3.9652778  437/144 to 571/144  - 0
+      3  4     1h50m late   2.0347222 to 2.9652778  293/144 to 427/144  0 -
+      4  4     3h50m early  3.0763888 to 4.0000000  443/144 to 4        0 -
+      5  5     -            2.0000000 to 2.0046297  2 to 433/216        0 3
+      6  6     -            2.9930555 to 3.0069445  431/144 to 433/144  0 2
+      7  7     -            2.9930555 to 3.0069445  431/144 to 433/144  0 2
+
+      Best of 1 upcoming window: 2027-01-10 19:00 to 2027-01-11 00:30 CET
+      Whether you see no dimming or time one to +- 10m, at most 6 of these 7 will be left.
+
+      #1  may dim  2027-01-10 19:00 to 2027-01-11 00:30 CET
+      #2  may dim  2027-01-10 19:00 to 2027-01-11 00:30 CET
+      #3  may dim  2027-01-10 19:00 to 2027-01-11 00:30 CET
+      #4  may dim  2027-01-10 19:00 to 2027-01-11 00:30 CET
+      #6  dims     2027-01-10 22:00 to 2027-01-11 00:00 CET
+      #7  dims     2027-01-10 22:00 to 2027-01-11 00:00 CET
+      No dimming for #5.
+
+      """
+    expect run_command("- {in_2027}", input: log)
+      == CommandResult { exit_code: 1, stdout: expected }
+  })
+}
+
+test "a pasted night may be the wrong line" with scenarios {
+  with_tool(() => {
+    log = """
+      zone UTC
+      period 2.5d to 4d
+      seen 2026-12-20 23:00 +- 10m
+      seen 2026-12-26 23:00 +- 10m
+      seen 2027-01-01 23:00 +- 10m
+      quiet 2026-12-23 22:00 to 01:00 UTC
+      window 2027-01-10 22:00 to 01:00 UTC
+      """
+    expected = """
+      No period in the range fits 3 sightings and 1 quiet stretch.
+      Look for a mistyped time, or widen the range or the uncertainties.
+
+      Leaving out one line gives 2 near misses.
+
+      #  Line  Off by       Period in days          Exactly             Cycle of each sighting
+      1  4     47h50m late  3.9953703 to 4.0000000  863/216 to 4        0 - 3
+      2  6     -            2.9965277 to 3.0034723  863/288 to 865/288  0 2 4
+
+      Best of 1 upcoming window: 2027-01-10 22:00 to 2027-01-11 01:00 UTC
+      Whether you see no dimming or time one to +- 10m, at most 1 of these 2 will be left.
+
+      #2  dims  2027-01-10 22:35 to 23:25 UTC
+      No dimming for #1.
+
+      """
+    expect run_command("- {in_2027}", input: log)
+      == CommandResult { exit_code: 1, stdout: expected }
+  })
+}
+
+test "refuses a pasted night that isn't over" with scenarios {
+  with_tool(() => {
+    log = """
+      zone UTC
+      period 1d to 7d
+      seen 2026-12-20 23:00 +- 10m
+      seen 2026-12-26 23:00 +- 10m
+      quiet 2026-12-28 20:00 to 23:00
+      quiet 2027-01-07 04:00 to 13:00 UTC
+      """
+    expect run_command("- {in_2027}", input: log) == refusal("line 6: that hasn't happened yet")
+  })
+}
+
 test "a printed period can be pasted back" with scenarios {
   with_tool(() => {
     log = """

@@ -276,7 +276,7 @@ fn parse_sighting(text: Str, local_zone: Zone, now: Int) -> Span {
 
 fn parse_stretch(text: Str, local_zone: Zone) -> Span {
   (from, to) = ends_of(text)
-  start = parse_bound(from).instant(local_zone)
+  start = parse_bound(from).instant_as_start(to.cut_last(' ').1, local_zone)
   dated = if is_time_of_day(to) { with_date(to, written_date(from), start, local_zone) } else { to }
   end = parse_bound(dated).instant(local_zone)
   if end <= start { fail Problem.backwards }
@@ -310,6 +310,15 @@ fn Bound.instant(self, local_zone: Zone) -> Int {
     [moment] => moment.ms()
     [] => fail if name.starts_with("-") { Problem.like_a_range } else { Problem.wrong_name }
     else => fail Problem.repeated_time
+  }
+}
+
+// The advice names her clock just once, after the end, if it's the same at the start. So if the
+// clocks repeated the start, the stretch's last word may say which time it was.
+fn Bound.instant_as_start(self, last_word: Str?, local_zone: Zone) -> Int {
+  @instant(local_zone) catch :repeated_time {
+    named = Bound { stamp: @stamp, name: @name else last_word }
+    named.instant(local_zone) catch _ { fail Problem.repeated_time }
   }
 }
 

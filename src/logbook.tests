@@ -176,6 +176,8 @@ test "an end without a date is refused as it would be with one" {
     ("2026-03-29 01:45 to 02:30", Problem.skipped_time),
     ("2026-10-24 22:00 to 02:30", Problem.repeated_time),
     ("2026-10-25 02:45+02:00 to 02:15", Problem.repeated_time),
+    ("2026-10-25 02:30 to 06:00", Problem.repeated_time),
+    ("2026-10-25 02:30 to 06:00 +01:00", Problem.repeated_time),
   )
   expect in_berlin(stretch) fails (problem)
 }
@@ -192,6 +194,8 @@ test "her clock's short name may follow either end, and says which of a repeated
     ("2026-10-24 22:00 CEST to 21:30 CET", "2026-10-24T20:00", "2026-10-25T20:30"),
     ("2026-10-25 02:30 CEST to 02:30 CET", "2026-10-25T00:30", "2026-10-25T01:30"),
     ("2026-10-25 02:45 CEST to 02:15 CET", "2026-10-25T00:45", "2026-10-25T01:15"),
+    ("2026-10-25 02:15 to 02:45 CEST", "2026-10-25T00:15", "2026-10-25T00:45"),
+    ("2026-10-25 02:15 to 06:00 CET", "2026-10-25T01:15", "2026-10-25T05:00"),
   )
   expect in_berlin(stretch) == Span { start: utc(start), end: utc(end) }
 }

@@ -815,6 +815,22 @@ test "refuses a pasted night that isn't over" with scenarios {
   })
 }
 
+test "her night can be pasted back, even if the clocks go back in it" with scenarios {
+  with_tool(() => {
+    (name, hours, printed) = each(
+      ("Europe/Berlin", "20:00 to 02:30", "2026-10-24 20:00 to 2026-10-25 02:30 CEST"),
+      ("Europe/Berlin", "20:00 to 04:00", "2026-10-24 20:00 CEST to 2026-10-25 04:00 CET"),
+      ("Europe/Berlin", "02:30 to 06:00", "2026-10-25 02:30 to 06:00 CET"),
+      ("America/Nuuk", "20:00 to 04:00", "2026-10-24 20:00 -01 to 2026-10-25 04:00 -02"),
+    )
+    log = "zone {name}\nperiod 1h to 1h\nseen 2026-10-01 22:10 +- 1m\n"
+    options = "--now 2026-10-24T12:00:00Z --nights 1"
+    sent = run_command("- {options}", input: log + "nightly {hours}")
+    expect sent.stdout.contains("window: {printed}\n")
+    expect run_command("- {options}", input: log + "window {printed}") == sent
+  })
+}
+
 test "a printed period can be pasted back" with scenarios {
   with_tool(() => {
     log = """

@@ -2,6 +2,7 @@ import time
 import tzdata
 import ./forecast { Forecast }
 import ./fraction { Mixed }
+import ./logbook
 
 test "an exact period is in lowest terms" {
   expect exact_days(Fraction { numerator: 6 * day, denominator: 3 }) == "2"
@@ -58,6 +59,53 @@ test "the window that's printed is the one that was judged" (from: u16, length: 
 
 fn read_back(date: Str, clock: Str) -> Int? {
   zone.parse_iso8601("{date} {clock}Z")?.moment()?.ms()
+}
+
+// Prints each window as the advice does, and pastes it into a log as both kinds of line.
+fn expect_pasted(windows: [Span], zone_name: Str) {
+  local_zone = tzdata.load(zone_name) else panic("that's a zone")
+  var text = "zone {zone_name}\nperiod 1d to 2d\nseen 1970-01-01T00:00Z +- 1m\n"
+  for window in windows {
+    printed = stretch_text(window, local_zone)
+    text.add("window {printed}\nquiet {printed}\n")
+  }
+
+  log = logbook.parse(text, time.max_millis) catch mistake {
+    panic("{zone_name}: {text.lines()[(mistake.line else 1) - 1]}: {mistake.problem.message}")
+  }
+
+  expect log.schedule.windows == windows
+  expect log.observations[1..].map(each => each.span) == windows
+}
+
+fn new_year(year: Int) -> Moment {
+  (time.Date.of(year, 1, 1) else panic("that's a date")).start_of_day()
+}
+
+test "a window that's pasted is the same window, around each zone's clock changes" {
+  set_time_limit(120s)
+  minutes = [-1440, -300, -60, -45, -15, 0, 15, 45, 60, 300, 1425]
+  for name in tzdata.names() {
+    local_zone = tzdata.load(name) else panic("that's a zone")
+    var at = new_year(2026), windows = List<Span>()
+    while at < new_year(2028) {
+      times = minutes.map(count => at.ms() + count * minute)
+      for index, start in times {
+        for end in times[index + 1..] { windows.push(Span { start, end }) }
+      }
+
+      at = local_zone.next_change(at) else break
+    }
+
+    expect_pasted(windows, name)
+  }
+}
+
+test "any window that's pasted is the same window" (which: u16, from: u32, length: u32) {
+  names = tzdata.names()
+  start = new_year(2020).ms() + Int(from) * each(1, 1000)
+  end = (start + Int(length) % (2 * day) + 1).round_up(each(1, 1000, minute))
+  expect_pasted([Span { start, end }], names[Int(which) % names.size])
 }
 
 test "a precision that isn't whole minutes is shown in full" {

@@ -157,6 +157,30 @@ test "an end without a date is on the start's, or else on the next" {
   expect in_berlin("{start} to {end}") == in_berlin("{start} to {date} {end}")
 }
 
+// Returns the stretch, or why it's refused.
+fn outcome(stretch: Str, local_zone: Zone) -> Text {
+  "{parse_stretch(stretch, local_zone)}" catch problem { "{problem.name}" }
+}
+
+test "leaving out the end's date changes nothing, at any two quarters around a clock change" {
+  (name, date, next_date) = each(
+    ("Europe/Berlin", "2026-03-28", "2026-03-29"),
+    ("Europe/Berlin", "2026-03-29", "2026-03-30"),
+    ("America/New_York", "2026-10-31", "2026-11-01"),
+    ("America/New_York", "2026-11-01", "2026-11-02"),
+    ("America/Santiago", "2026-04-04", "2026-04-05"),
+    ("America/Santiago", "2026-09-05", "2026-09-06"),
+  )
+  local_zone = zone_named(name)
+  for from in 0..96 {
+    for to in 0..96 {
+      (start, end) = ("{date} {clock_text(from)}", clock_text(to))
+      in_full = "{start} to {if to < from { next_date } else { date }} {end}"
+      expect outcome("{start} to {end}", local_zone) == outcome(in_full, local_zone)
+    }
+  }
+}
+
 test "an end without a date is refused as it would be with one" {
   (stretch, problem) = each(
     ("2026-12-28 20:00 to 20:00", Problem.backwards),

@@ -275,6 +275,14 @@ fn parse_sighting(text: Str, local_zone: Zone, now: Int) -> Span {
 }
 
 fn parse_stretch(text: Str, local_zone: Zone) -> Span {
+  // With both dates and no names, each end is read as a sighting's time is.
+  claim if ends_of(text) returns ends
+      and not is_time_of_day(ends.1)
+      and parse_time(ends.0, local_zone) returns first
+      and parse_time(ends.1, local_zone) returns last {
+    if first < last { succeeds and result == Span { start: first, end: last } } else { fails }
+  }
+
   (from, to) = ends_of(text)
   start = parse_bound(from).instant_as_start(to.cut_last(' ').1, local_zone)
   dated = if is_time_of_day(to) { with_date(to, written_date(from), start, local_zone) } else { to }
@@ -299,6 +307,16 @@ fn parse_bound(text: Str) -> Bound {
 }
 
 fn Bound.instant(self, local_zone: Zone) -> Int {
+  // A name never moves a time off her clock, or onto a reading that has another name.
+  spec wall = @stamp.local_time()
+  claim if succeeds and @name is some(written) and 0 < wall.date.year < 9999 {
+    any moment: Moment {
+      moment.ms() == result
+        and local_zone.shows(moment, wall)
+        and local_zone.offset_at(moment).name == written
+    }
+  }
+
   name = @name else return instant_of(@stamp, local_zone)
   showings: List<Moment> = match local_zone.to_moment(@stamp.local_time()) {
     :unique(moment) => [moment]

@@ -76,6 +76,7 @@ The `zone` line comes first, and the rest may be in any order. `#` starts a comm
 | `period 12h to 10d` | The range of plausible periods. |
 | `seen 2026-03-04 21:30 +- 10m` | The middle of a dimming, and its uncertainty. You need at least one. |
 | `quiet 2026-03-05 20:00 to 2026-03-06 02:00` | You watched all this time, and saw nothing. |
+| `quiet 2026-03-07 22:00 to 02:00 CET` | The same, without the end's date, and with your clock's short name. |
 | `nightly 21:00 to 02:30` | When you can watch each night. |
 | `window 2027-02-01 19:00 to 2027-02-02 06:00` | Another time when you can watch. |
 
@@ -85,6 +86,17 @@ needs a `T`, as in `2026-03-04T01:00-02:00`, or a zone's name, as in
 `2026-03-04 01:00-02:00[America/Noronha]`. A length looks like `90s`, `1h30m` or `2.5d`. Times and
 lengths have to be whole milliseconds, except that a `period` line takes days with up to seven
 decimal places, as they're printed: `period 2.8672658d to 2.8673581d`.
+
+You can paste a window from the advice after `quiet` or `window`, just as it was printed:
+
+    quiet 2027-01-19 20:00 to 2027-01-20 02:00 CET
+    quiet 2027-01-19 20:00 to 23:00 CET
+    window 2027-10-31 02:45 CEST to 02:15 CET
+
+In those two kinds of line, the end may be just a time of day. It's on the start's date, or on the
+next if that would put it before the start. Either time may be followed by the short name that your
+clock has at that time, even one such as `-03`. If the clocks showed a time twice, the name says
+which you mean, and a start without one takes the end's. Any other name is refused.
 
 The period is taken to be constant, and your times are used as they are. The Earth's orbit shifts a
 star's timings by up to 8.3 minutes, so correct for that or allow for it in your uncertainties. The
@@ -136,9 +148,13 @@ gives up, and the time and memory that it takes, are only tested.
   line.
 - If what each line says is true of the star, its period is listed, whatever the star did while you
   weren't watching.
+- A time that's read by a short name is one at which your clock shows that time and has that name.
+  That leaves out the years 0 and 9999, and a name such as `+03`, which is read as an offset.
+- If a stretch has both dates and no names, each end is read just as a sighting's time is.
 
-Cutting the text into lines and working out what one line says are only tested. So are accepting a
-good log, and naming the right line of a bad one.
+Cutting the text into lines and the rest of working out what one line says are only tested, as is
+finding the date of an end that has none. So are accepting a good log, and naming the right line of
+a bad one.
 
 **The candidates**
 - Every period of every candidate is in your range, puts each sighting within its uncertainty at the
@@ -194,6 +210,9 @@ times are rounded outward, so it may include a candidate that misses by less tha
 
 ## What's only tested
 - Reading lines and time zones, on generated logs in any order and style, and on damaged ones.
+- That a pasted window is the same window, around every zone's clock changes in 2026 and 2027, and
+  on generated ones. An end without its date, against writing it in full, at every quarter of an
+  hour around the changes in three zones.
 - Near misses, against deleting each line by hand, and `Off by`, against asking the solver whether a
   dimming could be nearer. test/wrong_line.py finds the wrong sighting in 30 logs of 942 lines.
 - That predicted times are as narrow as they can be, against narrowing the candidate at each end.

@@ -4,9 +4,9 @@
 - Some clocks' short names are numbers, so in São Paulo the advice ends in `02:00 -03`. Is that a
   range, under rule 7? For now it isn't, in a `quiet` or `window` line, if a space comes first and
   it's exactly the clock's name at that time. Otherwise no window could be pasted there.
-- If the start has an offset, as in `quiet 2026-12-29T01:00Z to 23:00`, is "the start's date" the one
-  that's written, or the one on her clock? For now it's the one that's written. The end is on her
-  clock, just as if she had written that date before it.
+- If the start has an offset, as in `quiet 2026-12-29T01:00Z to 23:00`, is "the start's date" the
+  one that's written, or the one on her clock? For now it's the one that's written. The end is on
+  her clock, just as if she had written that date before it.
 
 ## Rules that must always hold
 1. Every period in a candidate puts each of my sightings within its uncertainty, at the whole cycle
@@ -62,8 +62,9 @@
 - A sighting or quiet stretch in the future is refused. So is a local time that the clocks skipped,
   unless it has an offset, or that they repeated, unless an offset or a short name says which is
   meant. So is a time or length that's finer than a millisecond. A length is read to the nanosecond.
-- Whether an end without a date is before its start goes by the instant, so `02:45 CEST to 02:15 CET`
-  is half an hour. If it's a repeated time that may or may not be before the start, it's refused.
+- Whether an end without a date is before its start goes by the instant, so
+  `02:45 CEST to 02:15 CET` is half an hour. If it's a repeated time that may or may not be before
+  the start, it's refused.
 - An end without a date may be `24:00`, or have an offset. Having no `T`, one that's behind UTC
   needs a zone's name in brackets.
 - A short name has to be the one that her clock has at that time, in the same capitals. So `CEST` in

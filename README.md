@@ -143,18 +143,19 @@ a fraction. They stop short of the text that's printed. Overflow is checked at r
 gives up, and the time and memory that it takes, are only tested.
 
 **The log**
-- If a log is accepted, each of its lines was read, and what the line says is in the evidence or
-  your schedule, wherever it stands. Every sighting, quiet moment and listed window comes from a
-  line.
+- If a log is accepted, every line is read and kept, wherever it stands. No sighting, quiet moment
+  or listed window is made up.
 - If what each line says is true of the star, its period is listed, whatever the star did while you
   weren't watching.
-- A time that's read by a short name is one at which your clock shows that time and has that name.
-  That leaves out the years 0 and 9999, and a name such as `+03`, which is read as an offset.
-- If a stretch has both dates and no names, each end is read just as a sighting's time is.
+- When a time is looked up by a short name, the answer is a moment at which your clock shows that
+  time and has that name. That leaves out the years 0 and 9999, and a name such as `+03`, which is
+  read as an offset.
+- If both ends of a stretch would be accepted as a sighting's time, they mean the same times here.
 
-Cutting the text into lines and the rest of working out what one line says are only tested, as is
-finding the date of an end that has none. So are accepting a good log, and naming the right line of
-a bad one.
+The rest of working out what a line says is only tested. That includes matching each short name to
+its time, finding the date of an end that has none, and refusing a time that the clocks skipped or
+repeated. So it isn't proved that a pasted window is the one that was printed. Cutting the text into
+lines, accepting a good log and naming the right line of a bad one are only tested too.
 
 **The candidates**
 - Every period of every candidate is in your range, puts each sighting within its uncertainty at the
@@ -163,6 +164,9 @@ a bad one.
 - Every period that fits in that way is in a candidate with those cycle numbers.
 - The candidates are in order of their shortest periods, and there are at most 100,000.
 - If the search gives up, the exit code is 3, and neither a list nor "No period fits" is written.
+
+A row's cycle numbers follow your sightings in order of time, whatever their order in the log. That
+order is only tested.
 
 **The near misses,** if they're counted
 - If your only wrong line is a `seen` or `quiet` line, and isn't your only sighting, the true period
@@ -188,7 +192,8 @@ The same goes for a near miss, if the star fits its shorter log. That the predic
 than they need be is only tested.
 
 **The window,** unless choosing is too much work, in which case none is named. Near misses that were
-listed count as candidates here.
+listed are treated as candidates here. A window's count is the 3 in "at most 3 of these 5 will be
+left".
 - The windows on offer are what's still to come of those that you listed, and of the next nights.
   None of them is left out.
 - A night starts and ends when your clock shows your nightly hours. That leaves out a time that the
@@ -199,8 +204,9 @@ listed count as candidates here.
   count.
 - No other window has a lower count, and one is chosen if any count is below the number of
   candidates.
-- If none is chosen, then in each window the candidates agree on whether you may see nothing, and a
-  timing that's predicted for one is within the stated uncertainty of a prediction for each other.
+- If none is chosen, the predictions give no way to tell the candidates apart. In each window,
+  either all or none of them let you see nothing, and a timing that's predicted for one suits them
+  all, to within your usual uncertainty.
 - Of the windows that have a count of one and a predicted dimming, the soonest is chosen.
 - If none is chosen as the best, you're offered the soonest that has a predicted dimming, if any
   has. Of two that start together, it's the longer.

@@ -59,3 +59,83 @@ and each lost a star's true period when it was tried.
   panicked.
 - A file cut short, an empty one, a link, a folder, CR LF, two logs in one, the program's own
   output, 200,000 lines, a huge `--nights`, and two years of up to 700 nights with `--doubt`.
+
+## 2027-01-08, second review, at 4d85443
+This one looked where the first didn't: the advice when no window is sure to help, failing output,
+the command line, and old logs. It found two bugs, and no wrong candidate or prediction. No code has
+changed, so the bug above is still open. Quoted runs used `--now 2027-01-07T12:00:00Z`.
+
+### Bug: the night with "the best chance" may have almost none
+
+    zone UTC
+    period 48h to 50h
+    seen 2026-06-26 23:01 +- 60m
+    seen 2026-10-04 00:08 +- 60m
+
+**The program** lists two candidates, and sends her out on a night when both are sure to dim, at
+times that she can hardly tell apart:
+
+    Best of 30 upcoming windows: 2027-01-08 20:00 to 2027-01-09 04:00 UTC
+    No window is sure to rule out a candidate, but this one has the best chance.
+
+    #2  dims  2027-01-08 20:46 to 2027-01-09 02:42 UTC
+    #1  dims  2027-01-08 21:46 to 2027-01-09 03:42 UTC
+
+**The right answer** is a night such as 2027-01-20, when #1 may dim and #2 can't. To measure it,
+2,000 stars that fit the log were drawn, half from each candidate. Each one's night was added to the
+log, and the program was run again. This is how often that ruled out a candidate:
+
+| Night | If she times it exactly | If she's off by up to 60m |
+|-|-|-|
+| 2027-01-08, which was picked | 0 of 2,000 | 18 of 2,000 |
+| 2027-01-20 | 540 of 2,000 | 532 of 2,000 |
+
+NOTES.md says that this choice is an estimate. But SPEC.md asks for the window that best tells the
+candidates apart, the output says "the best chance", and this is about 30 times worse.
+
+It doesn't need so vague a timing. Take `period 12h to 14h`, sightings at `2026-07-25 00:48 +- 30m`
+and `2026-08-22 02:53 +- 30m`, and `--nights 7`. It picks 2027-01-09, which helped 12 times in
+2,000, over 2027-01-11, which helped about 700 times. Such misses are rare: of 1,372 generated logs
+that got this advice, 17 had a night whose chance was over 25 percentage points better.
+
+### Bug: if nothing fits, output that can't be written is lost without a word
+
+    tmp/main examples/fast_clock.txt --now 2027-01-07T12:00:00Z > /dev/full
+
+**The right answer** is an error, as examples/star.txt gets: "The program couldn't write its
+standard output", and exit code 101. NOTES.md's rule 8 says that a list that's printed is whole.
+
+**The program** wrote nothing to standard error and exited with 1, just as it does when all of the
+near misses were written. With room for only part of the output, a list of 374 near misses was cut
+off after 8,000 of its 30,595 bytes, and that was silent too.
+
+### For the owner to decide
+1. **An offset on the end alone can make a day-long stretch too.** In Tokyo,
+   `quiet 2026-12-28 02:00 to 19:00Z` is 26 hours, though 19:00Z came two hours after the start. In
+   one log, that dropped four of five candidates without a warning. In São Paulo, `20:00 to 23:00
+   +03`, a slip for `-03`, is 21 hours. The cure that question 1 above suggests wouldn't catch
+   these. Should an end without a date be refused unless it's on the same clock as its start?
+2. **Windows that touch aren't joined.** Take `zone UTC`, `period 2d to 3d`, and sightings at
+   `22:00 +- 10m` on 2026-12-25 and 2026-12-31. With `window 2027-01-08 20:00 to 22:00` and
+   `window 2027-01-08 22:00 to 23:59`, no window is sure to help. She's sent out at 22:00, and could
+   miss a dimming that's due from 21:50. As one line, that evening is sure to settle it. The ticket
+   says that a stretch "joins those that it touches", but only quiet ones do. Should windows?
+3. **A dimming that's certain can be printed as "may dim".** With `zone UTC`, `period 6h to 6h` and
+   `seen 2027-01-06 22:10 +- 8m`, the only prediction is `may dim 2027-01-07 22:02 to 22:18`. With
+   the sighting at 22:20, it's `dims`. A star that's sure to dim twice in a night gets "may dim"
+   both times. Neither README.md nor NOTES.md says so. Should each certain one say "dims"?
+
+### What was tried
+- The choice among windows that aren't sure to help, against stars drawn from each candidate, on
+  about 2,800 logs. That found the first bug.
+- 30,000 logs with oddly written or damaged stretches, in eight zones, against a build of e464171,
+  from before the ticket. The 13,221 that it accepts give the same output today.
+- 500 simulated stars with up to 600 quiet nights, `--doubt`, `--nights 365` and windows of months.
+  No list lost the true period, and shuffling the quicker logs' lines changed nothing. The slowest
+  took 45 seconds, with four running at once. 12 gave up on the list, 29 on near misses and 25 on
+  the window.
+- About 110 more odd stretches and lengths: a Unicode minus, `PM`, decimal commas, `1M`, a zone in
+  brackets with no offset, and names from the wrong side of a clock change.
+- `--now` with fractions, far offsets and the years 0, 2500 and 9999. Repeated, unknown and missing
+  arguments, a pipe as the file, a file name that isn't UTF-8, UTF-16, closed input and output, a
+  full disk, and another `TZ`.

@@ -831,6 +831,60 @@ test "her night can be pasted back, even if the clocks go back in it" with scena
   })
 }
 
+const two_in_december = """
+  period 2d to 3d
+  seen 2026-12-19 03:00 +- 10m
+  seen 2026-12-24 03:00 +- 10m
+
+  """
+
+test "refuses an end without a date that could add a day to the stretch" with scenarios {
+  with_tool(() => {
+    (name, fine, unclear, line) = each(
+      ("Europe/Berlin", "", "2026-12-28T20:00Z to 20:30", 5),
+      ("Asia/Tokyo", "quiet 2026-12-27 02:00 to 04:00+09:00\n", "2026-12-28 02:00 to 19:00Z", 6),
+      (
+        "Europe/Berlin",
+        "quiet 2026-10-25 02:15 to 02:45 CET\n",
+        "2026-10-25 02:45 to 02:15 CET",
+        6,
+      ),
+    )
+    log = "zone {name}\n{two_in_december}{fine}{each("quiet", "window")} {unclear}\n"
+    ran = run_command("- {in_2027}", input: log)
+    expect ran.exit_code == 2 and ran.stdout == ""
+    expect ran.stderr.starts_with("eclipses: line {line}: ") and ran.stderr.contains(", so add ")
+  })
+}
+
+test "a stretch may have offsets if it's all on one clock, or has both dates" with scenarios {
+  with_tool(() => {
+    stretches = """
+      quiet 2026-12-28T20:00Z to 20:30Z
+      quiet 2026-12-27 22:00+01:00 to 01:00
+      quiet 2026-10-25 02:45+02:00 to 02:15+01:00
+      quiet 2026-12-22T20:00Z to 2026-12-22 23:30
+      window 2027-01-07T23:00Z to 05:00Z
+      """
+    expected = """
+      2 candidates fit 2 sightings and 4 quiet stretches.
+
+      #  Period in days          Exactly                Cycle of each sighting
+      1  2.4930555 to 2.5015915  359/144 to 17291/6912  0 2
+      2  2.5020517 to 2.5069445  15853/6336 to 361/144  0 2
+
+      Best of 1 upcoming window: 2027-01-08 00:00 to 06:00 CET
+      No window is sure to rule out a candidate, but this one has the best chance.
+
+      #1  dims  2027-01-08 01:50 to 03:24 CET
+      #2  dims  2027-01-08 03:13 to 04:10 CET
+
+      """
+    expect run_command("- {in_2027}", input: "zone Europe/Berlin\n{two_in_december}{stretches}")
+      == CommandResult { stdout: expected }
+  })
+}
+
 test "a printed period can be pasted back" with scenarios {
   with_tool(() => {
     log = """

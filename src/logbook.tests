@@ -181,6 +181,60 @@ test "leaving out the end's date changes nothing, at any two quarters around a c
   }
 }
 
+// The ways to write a time. No zone in the test below ever has either of the last two offsets.
+type Notation = bare | with_name | with_offset | as_utc | as_india
+
+fn Notation.is_on_her_clock(self) -> Bool { self is :bare | :with_name | :with_offset }
+
+// Returns the date and the time of day.
+fn Notation.write(self, at: Int, local_zone: Zone) -> (time.Date, Text) {
+  clock = local_zone.offset_at(Moment.from_ms(at))
+  hours = "{(clock.seconds.abs() / 3600).zero_pad(2)}:00"
+  (seconds, tail) = match self {
+    :bare => (clock.seconds, "")
+    :with_name => (clock.seconds, " {clock.name}")
+    :with_offset => (clock.seconds, if clock.seconds < 0 { "-{hours}[UTC]" } else { "+{hours}" })
+    :as_utc => (0, "Z")
+    :as_india => (19_800, "+05:30")
+  }
+
+  shown = Moment.from_ms(at + 1000 * seconds)
+  (time.date(shown), "{time.time_of_day(shown)}{tail}")
+}
+
+fn Notation.is_unclear(self, at: Int, local_zone: Zone) -> Bool {
+  self is :bare
+    and local_zone.to_moment(local_zone.to_local(Moment.from_ms(at))) is :ambiguous(_, _)
+}
+
+test "however she writes a stretch without its end's date, no time is added to it" {
+  (name, change) = each(
+    ("Europe/Berlin", "2026-03-29T01:00"),
+    ("Europe/Berlin", "2026-10-25T01:00"),
+    ("America/New_York", "2026-11-01T06:00"),
+    ("America/Santiago", "2026-04-05T03:00"),
+    ("Asia/Tokyo", "2026-12-28T00:00"),
+  )
+  (local_zone, first, last) = (zone_named(name), each(Notation.all), each(Notation.all))
+  is_one_clock = first == last or (first.is_on_her_clock() and last.is_on_her_clock())
+  for from in -45..=4 {
+    for halves in [1, 2, 3, 8, 20, 45] {
+      start = utc(change) + from * 30 * minute
+      end = start + halves * 30 * minute
+      (date, clock) = first.write(start, local_zone)
+      text = "{date} {clock} to {last.write(end, local_zone).1}"
+      if not is_one_clock {
+        expect parse_stretch(text, local_zone) fails _
+      } else if first.is_unclear(start, local_zone) or last.is_unclear(end, local_zone) {
+        taken = parse_stretch(text, local_zone) catch _ { continue }
+        expect start <= taken.start and taken.end == end
+      } else {
+        expect parse_stretch(text, local_zone) == Span { start, end }
+      }
+    }
+  }
+}
+
 test "an end without a date is refused as it would be with one" {
   (stretch, problem) = each(
     ("2026-12-28 20:00 to 20:00", Problem.backwards),

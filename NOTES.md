@@ -1,12 +1,9 @@
 # Notes
 
 ## Open questions
-- Some clocks' short names are numbers, so in São Paulo the advice ends in `02:00 -03`. Is that a
-  range, under rule 7? For now it isn't, in a `quiet` or `window` line, if a space comes first and
-  it's exactly the clock's name at that time. Otherwise no window could be pasted there.
-- If the start has an offset, as in `quiet 2026-12-29T01:00Z to 23:00`, is "the start's date" the
-  one that's written, or the one on her clock? For now it's the one that's written. The end is on
-  her clock, just as if she had written that date before it.
+- A repeated start may only take the name of an end "on the same date". Is `24:00` on that date, as
+  in Berlin's `quiet 2026-10-25 02:45 to 24:00 CET`? For now it is, since dates go by what's
+  written, and no day is guessed. `to 00:00 CET` is refused.
 
 ## Rules that must always hold
 1. Every period in a candidate puts each of my sightings within its uncertainty, at the whole cycle
@@ -18,7 +15,8 @@
 5. The window that I'm sent to is still to come, I can watch in it, and none of my other windows is
    sure to leave fewer candidates. Near misses that are listed count as candidates here.
 6. A line of my log is never skipped or guessed at. If it can't be read, I'm told which one.
-7. In no zone is a range of two clock times taken for one time.
+7. In no zone is a range of two clock times taken for one time. In a `quiet` or `window` line,
+   `02:00 -03` isn't a range if a space comes first and that's exactly my clock's name then.
 8. A list that's printed is whole. Giving up never looks like a shorter list, or like "No period
    fits".
 9. A window is only called the best if all of my upcoming windows were compared.
@@ -30,7 +28,7 @@
     which still fit every line.
 13. Giving up never looks like fewer near misses, or none.
 14. A window that I paste from the advice, just as it was printed, means that very window.
-15. A stretch with its end's date left out gives the same answer as when I write it in full.
+15. A stretch without its end's date is refused, or means what it does in full.
 16. A log that was accepted before short names and ends without a date gives the same answer.
 
 ## Other rules
@@ -66,12 +64,11 @@
   `02:45 CEST to 02:15 CET` is half an hour. If it's a repeated time that may or may not be before
   the start, it's refused.
 - An end without a date may be `24:00`, or have an offset. Having no `T`, one that's behind UTC
-  needs a zone's name in brackets.
+  needs a zone's name in brackets. "The start's date" is the one that's written, at any offset.
 - A short name has to be the one that her clock has at that time, in the same capitals. So `CEST` in
   January is refused, and so is `UTC` in Berlin. An offset before it has to be her clock's too. A
   name such as `+03` is always read as an offset.
-- The end's short name also says which of a repeated start is meant, if that has none of its own.
-  The start's says nothing about the end.
+- The start's short name says nothing about which of a repeated end is meant.
 - If the clocks went back and kept their name, as Moscow's did in 2014, a repeated time needs an
   offset even if it was pasted. Rule 6 outranks rule 14 there, since two times are printed alike.
 - The one thing that may be finer than a millisecond is an end of the `period` range that's just a

@@ -93,10 +93,15 @@ You can paste a window from the advice after `quiet` or `window`, just as it was
     quiet 2027-01-19 20:00 to 23:00 CET
     window 2027-10-31 02:45 CEST to 02:15 CET
 
-In those two kinds of line, the end may be just a time of day. It's on the start's date, or on the
-next if that would put it before the start. Either time may be followed by the short name that your
-clock has at that time, even one such as `-03`. If the clocks showed a time twice, the name says
-which you mean, and a start without one takes the end's. Any other name is refused.
+In those two kinds of line, either time may be followed by the short name that your clock has at
+that time, even one such as `-03`. If the clocks showed a time twice, the name says which you mean,
+and a start with no name or offset takes the end's name. Any other name is refused.
+
+The end may be just a time of day. It's on the start's date, or on the next if that would put it
+before the start. So that this can't add a day by mistake, the line is refused unless:
+- Both times are on your clock, or both have the same written offset. A time is on your clock if it
+  has no offset, or the one that your clock has at that moment.
+- A repeated start that takes the end's name has the end on its own date.
 
 The period is taken to be constant, and your times are used as they are. The Earth's orbit shifts a
 star's timings by up to 8.3 minutes, so correct for that or allow for it in your uncertainties. The
@@ -218,7 +223,8 @@ times are rounded outward, so it may include a candidate that misses by less tha
 - Reading lines and time zones, on generated logs in any order and style, and on damaged ones.
 - That a pasted window is the same window, around every zone's clock changes in 2026 and 2027, and
   on generated ones. An end without its date, against writing it in full, at every quarter of an
-  hour around the changes in three zones.
+  hour around the changes in three zones. That it's refused or adds no time to what you watched,
+  with each end written in five ways, in four zones.
 - Near misses, against deleting each line by hand, and `Off by`, against asking the solver whether a
   dimming could be nearer. test/wrong_line.py finds the wrong sighting in 30 logs of 942 lines.
 - That predicted times are as narrow as they can be, against narrowing the candidate at each end.

@@ -37,6 +37,8 @@ pub table Problem | message: Str {
   like_a_range    | "expected one time, not a range. If that's an offset, join date and time with T"
   bad_hours       | "expected two times of day, such as `21:00 to 02:30`"
   repeated_time   | "the clocks showed that time twice, so add T and offset: 2026-11-01T01:30-05:00"
+  unnamed_start   | "the clocks showed the start twice, so add your clock's short name after it"
+  two_clocks      | "the start and the end aren't on the same clock, so add the end's date"
   skipped_time    | "the clocks skipped that time"
   wrong_name      | "a time may only be followed by your clock's short name at that time"
   bad_duration    | "expected a length of time, such as 90s, 10m, 1h30m or 2.5d"
@@ -284,9 +286,14 @@ fn parse_stretch(text: Str, local_zone: Zone) -> Span {
   }
 
   (from, to) = ends_of(text)
-  start = parse_bound(from).instant_as_start(to.cut_last(' ').1, local_zone)
-  dated = if is_time_of_day(to) { with_date(to, written_date(from), start, local_zone) } else { to }
-  end = parse_bound(dated).instant(local_zone)
+  opening = parse_bound(from)
+  start = opening.instant_as_start(to.cut_last(' ').1, local_zone)
+  end = if is_time_of_day(to) {
+    undated_end(to, opening, written_date(from), start, local_zone)
+  } else {
+    parse_bound(to).instant(local_zone)
+  }
+
   if end <= start { fail Problem.backwards }
   Span { start, end }
 }
@@ -354,11 +361,25 @@ fn written_date(text: Str) -> time.Date {
   (zone.parse_iso8601(date) else fail Problem.bad_time).local_time().date
 }
 
-// Writes a stretch's end in full: on the start's date, unless that would put it before the start.
-fn with_date(end: Str, date: time.Date, start: Int, local_zone: Zone) -> Text {
-  same_day = "{date} {end}"
-  if not parse_bound(same_day).is_before(start, local_zone) { return same_day }
-  "{date.plus_days(1) else fail Problem.bad_time} {end}"
+// The end is on the start's date, unless that would put it before the start. It's refused where the
+// next date could be a wrong guess, which would add a day that she didn't watch.
+fn undated_end(text: Str, opening: Bound, date: time.Date, start: Int, local_zone: Zone) -> Int {
+  var closing = parse_bound("{date} {text}")
+  if closing.is_before(start, local_zone) {
+    // A start that needed the end's name may have been the other of the two times.
+    _ = opening.instant(local_zone) catch _ { fail Problem.unnamed_start }
+    closing = parse_bound("{date.plus_days(1) else fail Problem.bad_time} {text}")
+  }
+
+  end = closing.instant(local_zone)
+  is_local = opening.is_on_clock(start, local_zone) and closing.is_on_clock(end, local_zone)
+  if not is_local and opening.stamp.offset != closing.stamp.offset { fail Problem.two_clocks }
+  end
+}
+
+// `at` is the instant that the bound stands for.
+fn Bound.is_on_clock(self, at: Int, local_zone: Zone) -> Bool {
+  @stamp.offset is none or @stamp.offset == local_zone.offset_at(Moment.from_ms(at)).seconds
 }
 
 fn Bound.is_before(self, start: Int, local_zone: Zone) -> Bool {

@@ -142,10 +142,10 @@ test "an end without a date is on the start's, or else on the next" {
     ("2026-12-28 24:00", "2026-12-29", "02:00"),
     ("2026-W53-1 20:00", "2026-12-28", "23:00"),
     ("2026-12-28t20:00", "2026-12-28", "23:00"),
-    // An offset belongs to its own end, and the start's date is the one that's written.
-    ("2026-12-28T20:00Z", "2026-12-29", "20:30"),
-    ("2026-12-28 20:00", "2026-12-28", "19:30Z"),
-    ("2026-12-29T01:00+09:00", "2026-12-29", "23:00"),
+    // With one offset at both ends, the start's date is the one that's written.
+    ("2026-12-28T20:00Z", "2026-12-28", "20:30+00:00"),
+    ("2026-12-29T01:00+09:00", "2026-12-29", "23:00+09:00"),
+    ("2026-10-24 22:00+02:00", "2026-10-25", "04:00+02:00"),
     // The clocks change in the night, or did so earlier on the start's date.
     ("2026-03-28 22:00", "2026-03-29", "04:00"),
     ("2026-10-24 22:00", "2026-10-25", "04:00"),
@@ -239,7 +239,7 @@ test "an end without a date is refused as it would be with one" {
   (stretch, problem) = each(
     ("2026-12-28 20:00 to 20:00", Problem.backwards),
     ("2026-12-28 20:00 to 20:00:00", Problem.backwards),
-    ("2026-12-28 20:00 to 19:00Z", Problem.backwards),
+    ("2026-12-28 20:00 to 20:00+01:00", Problem.backwards),
     ("2026-12-28 24:00 to 24:00", Problem.backwards),
     ("2026-12-28 24:00 to 00:00", Problem.backwards),
     ("20:00 to 23:00", Problem.bad_time),
@@ -258,6 +258,34 @@ test "an end without a date is refused as it would be with one" {
     ("2026-10-25 02:30 to 06:00 +01:00", Problem.repeated_time),
   )
   expect in_berlin(stretch) fails (problem)
+}
+
+test "an end without a date has to be on the start's clock" {
+  stretch = each(
+    "2026-12-28T20:00Z to 20:30",
+    "2026-12-28T20:00Z to 23:00 CET",
+    "2026-12-28T20:00Z to 23:00+01:00",
+    "2026-12-28 20:00 to 19:00Z",
+    "2026-12-28 20:00 to 19:30Z",
+    "2026-12-28 20:00 to 23:00 +03",
+    "2026-12-29T01:00+09:00 to 23:00",
+    // Her clock has that offset at the other end.
+    "2026-10-24 22:00 to 04:00+02:00",
+    "2026-10-24 22:00+01:00 to 04:00",
+  )
+  expect in_berlin(stretch) fails :two_clocks
+}
+
+test "a repeated start only takes the name of an end on its own date" {
+  expect in_berlin(
+    "2026-10-25 02:45 to {each("02:15 CET", "02:15 CEST", "00:00 CET")}"
+  ) fails :unnamed_start
+  (stretch, start, end) = each(
+    ("2026-10-25 02:45 to 24:00 CET", "2026-10-25T01:45", "2026-10-25T23:00"),
+    ("2026-10-25 02:45 CET to 02:15 CET", "2026-10-25T01:45", "2026-10-26T01:15"),
+    ("2026-10-25 02:45 to 2026-10-26 02:15 CET", "2026-10-25T01:45", "2026-10-26T01:15"),
+  )
+  expect in_berlin(stretch) == Span { start: utc(start), end: utc(end) }
 }
 
 test "her clock's short name may follow either end, and says which of a repeated time is meant" {

@@ -45,3 +45,10 @@ expect_text out 'Best of 30 upcoming windows: 2027-01-19 20:00 to 2027-01-20 02:
 # Its example of near misses.
 expect_exit 1 "$PROGRAM" "$(dirname "$0")/../examples/fast_clock.txt" --now 2027-01-07T12:00:00Z
 expect_text out '2  7     0h51m late  2.8672566 to 2.8673489  324/113 to 31105/10848  0 15 - 98'
+
+# Output that's lost is an error, though nothing fits.
+code=0
+"$PROGRAM" "$(dirname "$0")/../examples/fast_clock.txt" --now 2027-01-07T12:00:00Z \
+  > /dev/full 2> err || code=$?
+[ "$code" = 101 ] || { echo "expected exit code 101 on a full disk, but got $code"; exit 1; }
+expect_text err "The program couldn't write its standard output."

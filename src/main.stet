@@ -134,6 +134,11 @@ fn main() -> u8 {
 
   claim after solver.solve returned found { not found.is_empty() or near_miss.find called }
 
+  // Whatever is printed is then known to have been written, or else she's told.
+  claim after Console.print returned _ {
+    Stdout.flush returned :done or (result == 101 and io.print_error called)
+  }
+
   options = cli.read<Options>("eclipses") catch e { return cli.report(e) }
   text = read_log(options.log) catch e { return io.report(exit_bad_input, "eclipses: {e}") }
 

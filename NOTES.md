@@ -30,6 +30,7 @@
 14. A window that I paste from the advice, just as it was printed, means that very window.
 15. A stretch without its end's date is refused, or means what it does in full.
 16. A log that was accepted before short names and ends without a date gives the same answer.
+17. If my output can't be written in full, I'm told.
 
 ## Other rules
 - A dimming is one instant, its middle. A stretch in which she saw nothing only rules out a period
@@ -78,6 +79,7 @@
 - A name in brackets only stands in for the `T` if a `zone` line would take it. The time still comes
   from the offset, which isn't checked against that zone.
 - If the clocks skip or repeat an end of her nightly hours, that night gets the shorter reading.
+- If a reader such as `head` closes the pipe, the program ends with no message and exit code 141.
 - The rule about offsets and ranges is for the log. `--now` takes `2027-01-07 04:30:00-05:00`.
 - A near miss is listed with all of its periods, even those that a candidate has too. It's left out
   if the candidates have them all between them, at whatever cycle numbers.

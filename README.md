@@ -32,7 +32,8 @@ offered the soonest in which any may dim, since another timing may still narrow 
 
 Without `--now`, it plans from the present. `--nights N` looks N nights ahead in place of 30, and
 `-` reads the log from standard input. It exits with 1 if no period fits, with 2 for a mistake in
-the log or the command line, and with 3 if there are too many possibilities.
+the log or the command line, with 3 if there are too many possibilities, and with 101 and a message
+if its output couldn't all be written.
 
 ## Near misses
 One wrong line can lose the true period. So if nothing fits, each `seen` or `quiet` line is left out
@@ -146,6 +147,10 @@ if later ones would leave few candidates.
 These hold whenever the program gets as far as an answer, for every period and starting time that is
 a fraction. They stop short of the text that's printed. Overflow is checked at run time. When it
 gives up, and the time and memory that it takes, are only tested.
+
+**The output**
+- If the system reports that any of the answer couldn't be written, you get a message and exit code
+  101, whether or not a period fits.
 
 **The log**
 - If a log is accepted, every line is read and kept, wherever it stands. No sighting, quiet moment

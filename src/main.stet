@@ -33,6 +33,7 @@ Options is cli.Cli { log as "LOG", now as "--now TIME" }
 const exit_nothing_fits: u8 = 1
 const exit_bad_input: u8 = 2
 const exit_too_many: u8 = 3
+const exit_output_lost: u8 = 101
 
 const too_many = """
   eclipses: there are too many possibilities.
@@ -129,7 +130,7 @@ fn main() -> u8 {
 
   // Near misses don't change the exit code, and are always looked for if nothing fits.
   claim every solver.solve returned found {
-    result == if found.is_empty() { 1 } else { 0 }
+    result == if not Stdout.flush returned :done { 101 } else if found.is_empty() { 1 } else { 0 }
   }
 
   claim after solver.solve returned found { not found.is_empty() or near_miss.find called }
@@ -160,6 +161,12 @@ fn main() -> u8 {
   listed = rows_listed(candidates, near_misses)
   if not listed.is_empty() {
     Console.print("\n{advise(log, listed, noun, now, options.nights).trim_end()}")
+  }
+
+  // The runtime would only report lost output in place of exit code 0.
+  if Stdout.flush() is not :done {
+    io.print_error("The program couldn't write its standard output.")
+    return exit_output_lost
   }
 
   if is_fitted { 0 } else { exit_nothing_fits }

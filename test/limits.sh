@@ -102,3 +102,8 @@ printf '%s\n' 'period 1d to 10d' "$first" | lists 1 "$too_much" --nights 1000000
 # README.md's 93,000.
 printf '%s\n' 'period 10m to 100d' 'seen 2025-01-12 22:44 +- 10s' 'seen 2026-10-23 00:02 +- 5s' |
   lists 93313 "$best"
+
+# Each has its own sharp dimmings, but her usual timing is too vague to tell any of them apart.
+printf '%s\n' 'period 15m to 20m' "$first" 'seen 2025-10-20 23:31 +- 10m' \
+  'seen 2026-02-06 21:40 +- 10m' 'seen 2026-12-08 09:34 +- 0s' |
+  lists 22836 'Of 30 upcoming windows, none is likely'

@@ -240,5 +240,5 @@ times are rounded outward, so it may include a candidate that misses by less tha
   to help, on examples.
 - Printing, on examples and by reading the output back for a simulated star and generated windows.
 - The limits, on logs on either side of them in test/limits.sh. slow/runaway.py, which is run by
-  hand, scales up 42 kinds of log until the program gives up, with and without `--doubt`, and checks
+  hand, scales up 50 kinds of log until the program gives up, with and without `--doubt`, and checks
   each run's time and memory.

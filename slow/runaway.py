@@ -74,6 +74,19 @@ def drawn(seed, scale):
     return lines, draw.choice([1, 30, 3650])
 
 
+def blurred(seed, scale):
+    """A star's true log, whose usual timing may be too vague to tell sharp candidates apart."""
+    draw = random.Random(seed)
+    truth = draw.choice([600, 900, 3600])
+    last = 55_000_000 // truth
+    lines = period(truth / (1 + scale / last), truth)
+    lines += seen(0) + seen(truth * last, draw.choice([0, 0.001]))
+    margin = truth * draw.uniform(0.45, 0.7)
+    for _ in range(draw.choice([2, 3])):
+        lines += seen(truth * draw.randrange(1, last), margin)
+    return lines, draw.choice([3, 30, 365])
+
+
 # No period fits with this line, so all that fits without it is a near miss.
 BLOCK = [f"quiet {at(-2e7)} to {at(-1e7)}"]
 
@@ -118,6 +131,7 @@ KINDS = {
     "bent-offsets": lambda n: (
         period(50_000 / n) + series(200, 50_000, lambda i: 1 + (i - 100) ** 2 / 3000), 0),
     **{f"drawn-{seed}": lambda n, seed=seed: drawn(seed, n) for seed in range(12)},
+    **{f"blurred-{seed}": lambda n, seed=seed: blurred(seed, n) for seed in range(8)},
 }
 
 

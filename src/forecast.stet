@@ -4,7 +4,7 @@ part proofs/forecast
 import ./ephemeris { Cycle, Ephemeris }
 import ./region { Clue, Region, has_a_star }
 import ./solver { Candidate, Evidence, solve }
-import ./span { Span, joined, reaches }
+import ./span { Span, are_apart, joined, reaches }
 
 // A dimming's span is cut off this far from the window, which is about two million years.
 const horizon: Size = 1 << 56
@@ -160,17 +160,26 @@ pub fn Forecast.agreeing_times(self, window: Span, precision: Size) -> List<Span
 
 // Says whether a sighting anywhere in the spans would leave the candidate standing.
 pub fn Forecast.agrees_throughout(self, spans: [Span], precision: Size) -> Bool {
+  proved require are_apart(spans)
   claim if result {
     every time: Int {
       if reaches(spans, time) { @agrees_with(time, precision) }
     }
   }
 
-  runs = joined(@dimmings.map(times => times.widened(precision)))
-  spans.all(span => {
-    started = runs.partition_point(run => run.start <= span.start)
-    started > 0 and span.end <= runs[started - 1].end
-  })
+  // The spans may be those of every candidate, and reading them all for each isn't paid for. So all
+  // that are inside one run are passed over at once.
+  var passed = 0
+  for run in joined(@dimmings.map(times => times.widened(precision))) {
+    invariant 0 <= passed <= spans.size and every time: Int {
+      if reaches(spans[..passed], time) { @agrees_with(time, precision) }
+    }
+
+    if passed < spans.size and spans[passed].start < run.start { return false }
+    passed = spans.partition_point(span => span.end <= run.end)
+  }
+
+  passed == spans.size
 }
 
 // She's never misled into discarding the true period. If the star fits her evidence as one of the

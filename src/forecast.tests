@@ -51,16 +51,20 @@ test "a dimming at the very edge of the window is predicted, and one just outsid
 
 type Small = Int where 0 <= it <= 12
 
+// The ends are even, so that a gap between two spans holds a whole time.
+fn even_spans(drawn: [(Small, Small)]) -> List<Span> {
+  joined(drawn.map(((at, length)) => span(4 * at, 4 * at + 2 * (length % 4))))
+}
+
 test "a forecast agrees throughout some spans just if it does at each of their times" (
   predicted: List<(Small, Small)>,
-  asked: (Small, Small),
+  asked: List<(Small, Small)>,
 ) {
-  // The ends are even, so that a gap between two spans holds a whole time.
-  dimmings = joined(predicted.map(((at, length)) => span(4 * at, 4 * at + 2 * (length % 4))))
-  (start, length) = (4 * asked.0, 2 * (asked.1 % 4))
+  dimmings = even_spans(predicted)
+  spans = even_spans(asked.first_items(each(1, 2, 3, asked.size)))
   forecast = Forecast { dimmings, may_stay_quiet: true }
-  expect forecast.agrees_throughout([span(start, start + length)], 0)
-    == List
-      .filled_by(length + 1, offset => start + offset)
+  expect forecast.agrees_throughout(spans, 0)
+    == spans
+      .flat_map(each => List.filled_by(each.length() + 1, offset => each.start + offset))
       .all(time => dimmings.any(times => times.start <= time <= times.end))
 }

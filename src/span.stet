@@ -29,6 +29,8 @@ pub spec fn reaches(spans: [Span], time: Int) -> Bool {
 
 // Joins the spans that overlap or touch, and returns them in order.
 pub fn joined(spans: [Span]) -> List<Span> {
+  claim are_apart(result)
+
   // No gap between two spans is ever bridged, and no time is lost.
   claim every time: Int { covers(result, time) == covers(spans, time) }
   claim every span in spans {
@@ -60,7 +62,8 @@ pub fn joined(spans: [Span]) -> List<Span> {
   runs
 }
 
-spec fn are_apart(spans: [Span]) -> Bool {
+// They're in order, and no two touch.
+pub spec fn are_apart(spans: [Span]) -> Bool {
   every j in 0..spans.size {
     every i in 0..j { spans[i].end < spans[j].start }
   }

@@ -206,6 +206,46 @@ test "a lone candidate gets its next dimming" with scenarios {
   })
 }
 
+test "a sure dimming says so, though another may come just after the window" with scenarios {
+  with_tool(() => {
+    log = "zone UTC\nperiod 6h to 6h\nseen 2027-01-06 22:10 +- 8m\n"
+    expected = """
+      1 candidate fits 1 sighting and 0 quiet stretches.
+
+      #  Period in days          Exactly     Cycle of each sighting
+      1  0.2500000 to 0.2500000  1/4 to 1/4  0
+
+      Best of 30 upcoming windows: 2027-01-07 20:00 to 2027-01-08 04:00 UTC
+      There's only one candidate, and another timing may narrow it.
+
+      #1  dims  2027-01-07 22:02 to 22:18 UTC
+
+      """
+    expect run_command("- {in_2027}", input: log) == CommandResult { stdout: expected }
+  })
+}
+
+test "each of a candidate's predictions is judged by itself" with scenarios {
+  with_tool(() => {
+    log = "zone UTC\nperiod 4h to 4h\nseen 2027-01-06 20:00 +- 8m\n"
+    expected = """
+      1 candidate fits 1 sighting and 0 quiet stretches.
+
+      #  Period in days          Exactly     Cycle of each sighting
+      1  0.1666666 to 0.1666667  1/6 to 1/6  0
+
+      Best of 30 upcoming windows: 2027-01-07 20:00 to 2027-01-08 04:00 UTC
+      There's only one candidate, and another timing may narrow it.
+
+      #1  may dim  2027-01-07 20:00 to 20:08 UTC
+      #1  dims     2027-01-07 23:52 to 2027-01-08 00:08 UTC
+      #1  may dim  2027-01-08 03:52 to 04:00 UTC
+
+      """
+    expect run_command("- {in_2027}", input: log) == CommandResult { stdout: expected }
+  })
+}
+
 test "a long forecast is cut short, and says so" with scenarios {
   with_tool(() => {
     log = two_sightings.replace("3d to", "2h to") + "window 2020-01-12 20:00 to 2020-01-12 22:00"

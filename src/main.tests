@@ -1094,6 +1094,52 @@ fn expect_predicted(advice: [Str], number: Str, dimmings: [Int]) {
   expect is_cut_short or dimmings.all(at => predicted.any(((from, to)) => from <= at <= to))
 }
 
+type Minutes = Int where 0 <= it <= 12
+
+// The period is fixed and the log is in whole minutes, so a star for each half minute is all that
+// can differ. A quiet stretch may cut them into two groups.
+test "a prediction says `dims` just if every star that fits dims then, inside the window" (
+  minutes: Minutes,
+  margin: Minutes,
+  quiet_at: Minutes?,
+  wait: Minutes,
+  length: Minutes,
+) with scenarios {
+  run_as_written()
+
+  epoch = 1_700_000_040
+  period = 60 * (3 + minutes)
+  start = epoch + 60 * (100 + wait)
+  end = start + 60 * (1 + 3 * length)
+  var text = "zone UTC\nperiod {period}s to {period}s\nseen {at_second(epoch)} +- {margin / 2}m\n"
+  text.add("window {at_second(start)} to {at_second(end)}\n")
+  var stars = List.filled_by(margin / 2 * 4 + 1, half => epoch - margin / 2 * 60 + 30 * half)
+  if quiet_at is some(minute) {
+    from = epoch + 60 * (30 + minute)
+    text.add("quiet {at_second(from)} to {at_second(from + 60)}\n")
+    stars.retain(star => not dims_between(star, period, from + 1, from + 59))
+  }
+
+  with_tool(() => {
+    ran = run_command("- --now {at_second(start)}", input: text)
+    expect ran.exit_code == if stars.is_empty() { 1 } else { 0 }
+    if stars.is_empty() { return }
+
+    for line in ran.stdout.lines().filter(line => line.starts_with("#1 ")) {
+      words = line.words().list()
+      says_dims = words[1] == "dims"
+      (from, to) = printed_stretch(words[if says_dims { 2 } else { 3 }..])
+      expect says_dims
+        == stars.all(star => dims_between(star, period, max(from, start + 1), min(to, end - 1)))
+    }
+  })
+}
+
+// Both ends are included.
+fn dims_between(epoch: Int, period: Int, from: Int, to: Int) -> Bool {
+  from + (epoch - from).floor_mod(period) <= to
+}
+
 test "without --now, it plans from the clock" with scenarios {
   with_tool(() => {
     // A test's clock starts just after 09:00 on 2027-03-01.

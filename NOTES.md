@@ -31,6 +31,7 @@
 15. A stretch without its end's date is refused, or means what it does in full.
 16. A log that was accepted before short names and ends without a date gives the same answer.
 17. If my output can't be written in full, I'm told.
+18. A prediction that says `dims` comes true.
 
 ## Other rules
 - A dimming is one instant, its middle. A stretch in which she saw nothing only rules out a period

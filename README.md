@@ -25,6 +25,10 @@ Whether you see no dimming or time one to +- 10m, at most 3 of these 5 will be l
 No dimming for #1, #3, #5.
 ```
 
+A prediction says `dims` if every period and starting time of that candidate puts a dimming within
+its times, before they're rounded to the minute, and strictly inside the window. Otherwise it says
+`may dim`, even if one of two predictions has to come true.
+
 The fractions are in days too, and include both ends. The decimals are rounded outward. After you've
 watched, add what happened to the log and run it again. A candidate that's left may split into
 several, so the new list can be longer. If no window is likely to tell the candidates apart, you're
@@ -194,12 +198,13 @@ there's too much to check are only tested.
 
 **The predictions,** if the star fits your log at a candidate's cycle numbers and periods
 - "No dimming" for that candidate means that it won't dim in the window, even at either end.
-- "dims" means that it will.
+- "dims" means that it will dim within that prediction's times, and strictly inside the window.
+- "may dim" is only said if some period and starting time of that candidate wouldn't do so.
 - With "dims" or "may dim", each dimming in the window is within the predicted times. Only the first
   12 predictions are printed.
 
-The same goes for a near miss, if the star fits its shorter log. That the predictions are no vaguer
-than they need be is only tested.
+The same goes for a near miss, if the star fits its shorter log. That the predicted times are no
+wider than they need be is only tested.
 
 **The window,** unless choosing is too much work, in which case none is named. Near misses that were
 listed are treated as candidates here. A window's count is the 3 in "at most 3 of these 5 will be

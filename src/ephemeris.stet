@@ -30,6 +30,15 @@ pub spec fn Ephemeris.dims_in_one_of(self, spans: [Span], cycle: Int) -> Bool {
   any span in spans { @dims_in(span, cycle) }
 }
 
+// Some cycle dims in `times`, and strictly inside the window.
+pub spec fn Ephemeris.dims_while_watched(self, times: Span, window: Span) -> Bool {
+  any cycle: Cycle {
+    @dims_in(times, cycle.number)
+      and @lateness(cycle.number, window.start) > 0
+      and @lateness(cycle.number, window.end) < 0
+  }
+}
+
 // No cycle dims strictly inside the span.
 pub spec fn Ephemeris.is_quiet_in(self, span: Span) -> Bool {
   every cycle: Cycle {

@@ -22,9 +22,11 @@ pub spec fn Forecast.allows_for(self, star: Ephemeris, window: Span, precision: 
 }
 
 pub spec fn Forecast.is_for(self, candidate: Candidate, window: Span, precision: Int) -> Bool {
-  @may_stay_quiet == may_be_quiet(candidate, window) and every star: Ephemeris {
-    if candidate.holds(star) { @allows_for(star, window, precision) }
-  }
+  are_apart(@dimmings)
+    and @may_stay_quiet == may_be_quiet(candidate, window)
+    and every star: Ephemeris {
+      if candidate.holds(star) { @allows_for(star, window, precision) }
+    }
 }
 
 // The candidate would be left standing if she saw nothing in the window.
@@ -99,33 +101,38 @@ fn dimmings_that_reach(candidate: Candidate, reach: Span) -> List<Span> {
   dimmings
 }
 
-// What she's told to expect of one candidate in a window.
-pub type Prediction = no_dimming | dims(Span) | may_dim(List<Span>)
+// Says whether the candidate has to dim at `times`, which is one of `dimmings_in(window)`. This is
+// as much work as the whole forecast, so it's only asked of those that are printed.
+pub fn Forecast.is_sure(self, candidate: Candidate, times: Span, window: Span) -> Bool {
+  claim if @is_for(candidate, window, 0) and @predicts(times, window) {
+    result == every star: Ephemeris {
+      if candidate.holds(star) { star.dims_while_watched(times, window) }
+    }
+  }
 
-pub spec fn Prediction.is_true_of(self, star: Ephemeris, window: Span) -> Bool {
-  match self {
-    :no_dimming => every cycle: Cycle { not star.dims_in(window, cycle.number) }
-    :dims(times) => not star.is_quiet_in(window) and dims_only_in([times], star, window)
-    :may_dim(spans) => dims_only_in(spans, star, window)
+  // A quiet span leaves out its ends, and no other prediction is within a millisecond of this one.
+  around = times.widened(1).overlap(window) else panic("a prediction is in its window")
+  not @may_stay_quiet and not candidate.regions.any(region => region.may_be_quiet(around))
+}
+
+spec fn Forecast.predicts(self, times: Span, window: Span) -> Bool {
+  any whole in @dimmings {
+    times.start == max(whole.start, window.start) and times.end == min(whole.end, window.end)
   }
 }
 
-spec fn dims_only_in(spans: [Span], star: Ephemeris, window: Span) -> Bool {
-  every cycle: Cycle {
-    if star.dims_in(window, cycle.number) { star.dims_in_one_of(spans, cycle.number) }
+// What she's told to expect of the candidate in the window is true of this star.
+pub spec fn Forecast.comes_true(self, candidate: Candidate, star: Ephemeris, window: Span) -> Bool {
+  if @dimmings_in(window) returns predicted {
+    (every cycle: Cycle {
+      if star.dims_in(window, cycle.number) { star.dims_in_one_of(predicted, cycle.number) }
+    })
+      and every times in predicted {
+        if @is_sure(candidate, times, window) returns true {
+          star.dims_while_watched(times, window)
+        }
+      }
   }
-}
-
-pub fn Forecast.prediction(self, window: Span) -> Prediction {
-  claim every star: Ephemeris {
-    if @allows_for(star, window, 0) { result.is_true_of(star, window) }
-  }
-
-  inside = @dimmings_in(window)
-  if inside.is_empty() { return :no_dimming }
-
-  // If there are several spans, all that's known is that a dimming comes in one of them.
-  if not @may_stay_quiet and @dimmings.size == 1 { :dims(inside[0]) } else { :may_dim(inside) }
 }
 
 pub spec fn Forecast.has_dimming_in(self, window: Span) -> Bool {
@@ -134,6 +141,7 @@ pub spec fn Forecast.has_dimming_in(self, window: Span) -> Bool {
 
 pub fn Forecast.dimmings_in(self, window: Span) -> List<Span> {
   claim result.is_empty() == not @has_dimming_in(window)
+  claim every times in result { @predicts(times, window) }
   claim every star: Ephemeris {
     every cycle: Cycle {
       star.dims_in_one_of(result, cycle.number)
@@ -193,14 +201,10 @@ pub proof fn predictions_come_true(
   claim if solve(evidence) returns candidates {
     every candidate in candidates {
       if Forecast(candidate, window, precision) returns forecast {
-        if evidence.is_fitted_as(candidate, star) {
-          forecast.prediction(window).is_true_of(star, window)
-        }
+        if evidence.is_fitted_as(candidate, star) { forecast.comes_true(candidate, star, window) }
       }
     }
   }
 
-  prove every forecast: Forecast {
-    if forecast.allows_for(star, window, precision) { forecast.allows_for(star, window, 0) }
-  }
+  every_forecast_comes_true(star, window, precision)
 }

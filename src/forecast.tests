@@ -34,19 +34,30 @@ test "a rough timing at the window's edge agrees with a dimming just outside" {
   expect Forecast(candidate(), window, 1).agreeing_times(window, 1).is_empty()
 }
 
-fn predicted(start: Int, end: Int, precision: Size) -> Prediction {
-  Forecast(candidate(), span(start, end), precision).prediction(span(start, end))
+// Returns each prediction's times, and whether it's sure.
+fn predicted(given: Candidate, window: Span, precision: Size = 0) -> List<(Span, Bool)> {
+  forecast = Forecast(given, window, precision)
+  forecast.dimmings_in(window).map(times => (times, forecast.is_sure(given, times, window)))
 }
 
 test "she's only told that it dims if one span is sure to hold a dimming" {
-  expect predicted(196, 204, 0) == :dims(span(197, 203))
-  expect predicted(197, 204, 0) == :may_dim([span(197, 203)])
-  expect predicted(198, 304, 0) == :may_dim([span(198, 203), span(295, 304)])
+  expect predicted(candidate(), span(196, 204)) == [(span(197, 203), true)]
+  expect predicted(candidate(), span(197, 204)) == [(span(197, 203), false)]
+  expect predicted(candidate(), span(198, 304))
+    == [(span(198, 203), false), (span(295, 304), false)]
+  expect predicted(candidate(), span(196, 304)) == [(span(197, 203), true), (span(295, 304), false)]
 }
 
 test "a dimming at the very edge of the window is predicted, and one just outside isn't" {
-  expect predicted(203, 250, 5) == :may_dim([span(203, 203)])
-  expect predicted(204, 250, 5) == :no_dimming
+  expect predicted(candidate(), span(203, 250), 5) == [(span(203, 203), false)]
+  expect predicted(candidate(), span(204, 250), 5).is_empty()
+}
+
+test "a span may be sure to hold a dimming, though no one cycle is" {
+  periods = Periods.between(10, 12) else panic("the test's range is valid")
+  vague = solve(Evidence { periods, sightings: [span(0, 0)], quiet: [] })[0]
+  expect predicted(vague, span(200, 213)) == [(span(200, 213), true)]
+  expect predicted(vague, span(204, 216)) == [(span(204, 216), false)]
 }
 
 type Small = Int where 0 <= it <= 12

@@ -76,7 +76,7 @@ fn rows_listed(
 fn advise(log: Logbook, listed: [Candidate], noun: Noun, now: Int, nights: Size) -> Text {
   windows = log.schedule.upcoming(log.zone, now, nights)
   choice = planner.choose(listed, windows, planner.usual_precision(log.evidence.sightings))
-  report.advice(choice, listed.size, noun, windows.size, log.schedule.has_nights(), log.zone)
+  report.advice(choice, listed, noun, windows.size, log.schedule.has_nights(), log.zone)
 }
 
 fn main() -> u8 {
@@ -113,8 +113,9 @@ fn main() -> u8 {
       and (last Schedule.upcoming returned windows and offered == windows)
   }
 
-  claim before report.advice(choice, _, _, _, _, _) {
-    last planner.choose returned made and choice == made
+  claim before report.advice(choice, shown, _, _, _, _) {
+    (last planner.choose returned made and choice == made)
+      and (last rows_listed returned rows and shown == rows)
   }
 
   claim before report.advice(choice, _, _, _, _, _) {

@@ -3,7 +3,7 @@ part proofs/near_miss
 
 import ./budget { Budget, TooMuch }
 import ./ephemeris { Ephemeris, Explanation }
-import ./forecast { Forecast }
+import ./forecast { Forecast, every_forecast_comes_true }
 import ./fraction { Mixed, Period }
 import ./logbook { Logbook, has_one_wrong_line, parse, the_rest_of_the_log_is_true }
 import ./observation { Observation, fits_what_is_in }
@@ -246,12 +246,10 @@ pub proof fn its_predictions_come_true(
       if Forecast(miss.candidate, window, precision) returns forecast
           and log.without(miss.line) is some(shorter)
           and shorter.is_fitted_as(miss.candidate, star) {
-        forecast.prediction(window).is_true_of(star, window)
+        forecast.comes_true(miss.candidate, star, window)
       }
     }
   }
 
-  prove every forecast: Forecast {
-    if forecast.allows_for(star, window, precision) { forecast.allows_for(star, window, 0) }
-  }
+  every_forecast_comes_true(star, window, precision)
 }

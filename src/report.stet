@@ -108,7 +108,7 @@ pub table Noun | plural: Str {
 // `choice` was made from `window_count` windows. Near misses count as candidates here.
 pub fn advice(
   choice: Choice,
-  candidate_count: Int,
+  candidates: [Candidate],
   noun: Noun,
   window_count: Int,
   has_nights: Bool,
@@ -123,7 +123,7 @@ pub fn advice(
 
   if window_count == 0 { return "There's no upcoming window. {hint}\n" }
 
-  finding = if candidate_count == 1 {
+  finding = if candidates.size == 1 {
     "has a dimming"
   } else {
     "is likely to tell the {noun.plural} apart"
@@ -133,10 +133,10 @@ pub fn advice(
   match choice {
     :best(plan) => "Best of {windows}: {stretch_text(plan.window, local_zone)}\n"
       + "{outlook(plan, noun)}\n\n"
-      + predictions(plan, noun, local_zone)
+      + predictions(plan, candidates, noun, local_zone)
     :may_narrow(plan) => no_best
       + "Another timing may still narrow them: {stretch_text(plan.window, local_zone)}\n\n"
-      + predictions(plan, noun, local_zone)
+      + predictions(plan, candidates, noun, local_zone)
     :stay_in => no_best
     :too_much_work => "There's too much to compare to pick a window. "
       + "Raise the shortest period, or offer fewer windows.\n"
@@ -162,28 +162,24 @@ fn length_text(length: Size) -> Text {
   if length % minute == 0 { "{length / minute}m" } else { "{Duration.from_ms(length)}" }
 }
 
-// A line of the advice. `number` is the candidate's, in the list.
-data Dimming { number: Int, times: Span, is_sure: Bool }
+// A line of the advice. `index` is the candidate's place in the list.
+data Dimming { index: Int, times: Span }
 
-fn predictions(plan: Plan, noun: Noun, local_zone: Zone) -> Text {
+fn predictions(plan: Plan, candidates: [Candidate], noun: Noun, local_zone: Zone) -> Text {
   var dimmings = List<Dimming>(), absent = List<Int>()
   for index, forecast in plan.forecasts {
-    number = index + 1
-    match forecast.prediction(plan.window) {
-      :no_dimming => absent.push(number)
-      :dims(times) => dimmings.push(Dimming { number, times, is_sure: true })
-      :may_dim(spans) => for times in spans {
-        dimmings.push(Dimming { number, times, is_sure: false })
-      }
-    }
+    predicted = forecast.dimmings_in(plan.window)
+    if predicted.is_empty() { absent.push(index + 1) }
+    for times in predicted { dimmings.push(Dimming { index, times }) }
   }
 
   dimmings.sort_by(dimming => dimming.times.start)
   var rows = List<List<Text>>()
   for dimming in dimmings.first_items(most_predictions_shown) {
-    verb = if dimming.is_sure { "dims" } else { "may dim" }
-    when = stretch_text(to_whole_minutes(dimming.times), local_zone)
-    rows.push(["#{dimming.number}", verb, when])
+    Dimming { index, times } = dimming
+    is_sure = plan.forecasts[index].is_sure(candidates[index], times, plan.window)
+    verb = if is_sure { "dims" } else { "may dim" }
+    rows.push(["#{index + 1}", verb, stretch_text(to_whole_minutes(times), local_zone)])
   }
 
   var text = unicode.format_table(rows, [:right])

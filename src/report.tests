@@ -3,6 +3,7 @@ import tzdata
 import ./forecast { Forecast }
 import ./fraction { Mixed }
 import ./logbook
+import ./solver
 
 test "an exact period is in lowest terms" {
   expect exact_days(Fraction { numerator: 6 * day, denominator: 3 }) == "2"
@@ -50,7 +51,7 @@ test "the window that's printed is the one that was judged" (from: u16, length: 
   end = (start + length).round_up(each(1, 1000, minute))
   plan = Plan { window: Span { start, end }, precision: 0, most_left: 0, forecasts: [] }
   (choice, line, first_word) = each((Choice.best(plan), 0, 5), (Choice.may_narrow(plan), 1, 6))
-  text = advice(choice, 0, :candidate, 1, false, Zone.new_utc())
+  text = advice(choice, [], :candidate, 1, false, Zone.new_utc())
   words = text.lines()[line].words().list()[first_word..]
   end_date = if words.size == 6 { words[3] } else { words[0] }
   expect read_back(words[0], words[1]) == start
@@ -113,16 +114,20 @@ test "a precision that isn't whole minutes is shown in full" {
   expect length_text(30_000) == "30s"
 }
 
+// It doesn't dim again for ten days.
+fn dimming_at(at: Int) -> Candidate {
+  periods = Periods.between(10 * day, 10 * day) else panic("the test's range is valid")
+  solver.solve(Evidence { periods, sightings: [Span { start: at, end: at }], quiet: [] })[0]
+}
+
 // The first `dimming` candidates dim, each a minute before the last, and `absent` others don't.
 fn predicted_lines(dimming: Size, absent: Size, noun: Noun = :candidate) -> List<Text> {
-  var forecasts = List.filled_by(dimming, index => {
-    at = (20 - index) * minute
-    Forecast { dimmings: [Span { start: at, end: at }], may_stay_quiet: false }
-  })
-
-  forecasts.grow_by(absent, Forecast { dimmings: [], may_stay_quiet: true })
-  plan = Plan { window: Span { start: 0, end: day }, precision: 0, most_left: absent, forecasts }
-  predictions(plan, noun, Zone.new_utc()).lines().map(line => "{line}")
+  var candidates = List.filled_by(dimming, index => dimming_at((20 - index) * minute))
+  candidates.grow_by(absent, dimming_at(-day))
+  window = Span { start: 0, end: day }
+  forecasts = candidates.map(candidate => Forecast(candidate, window, 0))
+  plan = Plan { window, precision: 0, most_left: absent, forecasts }
+  predictions(plan, candidates, noun, Zone.new_utc()).lines().map(line => "{line}")
 }
 
 test "the soonest 12 dimmings are shown, and the rest are counted" {

@@ -40,3 +40,19 @@ pub proof fn some_outcome_agrees(
     }
   }
 }
+
+pub proof fn every_forecast_comes_true(star: Ephemeris, window: Span, precision: Size) {
+  claim every forecast: Forecast {
+    every candidate: Candidate {
+      if forecast.is_for(candidate, window, precision) and candidate.holds(star) {
+        forecast.comes_true(candidate, star, window)
+      }
+    }
+  }
+
+  prove every forecast: Forecast {
+    every candidate: Candidate {
+      if forecast.is_for(candidate, window, precision) { forecast.is_for(candidate, window, 0) }
+    }
+  }
+}

@@ -95,6 +95,75 @@ test "a window is worth watching if seeing nothing would rule out a candidate" w
   })
 }
 
+test "the best chance isn't a night when both dim at nearly the same time" with scenarios {
+  with_tool(() => {
+    log = """
+      zone UTC
+      period 48h to 50h
+      seen 2026-06-26 23:01 +- 60m
+      seen 2026-10-04 00:08 +- 60m
+      """
+    expected = """
+      2 candidates fit 2 sightings and 0 quiet stretches.
+
+      #  Period in days          Exactly                       Cycle of each sighting
+      1  2.0196570 to 2.0230584  142507/70560 to 142747/70560  0 49
+      2  2.0617332 to 2.0652055  142507/69120 to 142747/69120  0 48
+
+      Best of 30 upcoming windows: 2027-01-20 20:00 to 2027-01-21 04:00 UTC
+      No window is sure to rule out a candidate, but this one has the best chance.
+
+      #1  may dim  2027-01-21 00:36 to 04:00 UTC
+      No dimming for #2.
+
+      """
+    expect run_command("- {in_2027}", input: log) == CommandResult { stdout: expected }
+  })
+}
+
+test "the best chance is found among wide predictions that overlap" with scenarios {
+  with_tool(() => {
+    log = """
+      zone UTC
+      period 12h to 14h
+      seen 2026-07-25 00:48 +- 30m
+      seen 2026-08-22 02:53 +- 30m
+      """
+    expected = """
+      8 candidates fit 2 sightings and 0 quiet stretches.
+
+      #  Period in days          Exactly                   Cycle of each sighting
+      1  0.5008060 to 0.5022942  8077/16128 to 8101/16128  0 56
+      2  0.5099116 to 0.5114268  8077/15840 to 8101/15840  0 55
+      3  0.5193544 to 0.5208977  8077/15552 to 8101/15552  0 54
+      4  0.5291535 to 0.5307259  8077/15264 to 8101/15264  0 53
+      5  0.5393295 to 0.5409322  8077/14976 to 8101/14976  0 52
+      6  0.5499046 to 0.5515387  8077/14688 to 8101/14688  0 51
+      7  0.5609027 to 0.5625695  8077/14400 to 8101/14400  0 50
+      8  0.5723497 to 0.5740505  8077/14112 to 8101/14112  0 49
+
+      Best of 7 upcoming windows: 2027-01-11 20:00 to 2027-01-12 04:00 UTC
+      No window is sure to rule out a candidate, but this one has the best chance.
+
+      #1  may dim  2027-01-11 20:00 to 2027-01-12 04:00 UTC
+      #3  may dim  2027-01-11 20:00 to 20:49 UTC
+      #4  may dim  2027-01-11 20:00 to 21:45 UTC
+      #5  may dim  2027-01-11 20:00 to 22:44 UTC
+      #6  may dim  2027-01-11 20:00 to 23:45 UTC
+      #7  may dim  2027-01-11 20:00 to 2027-01-12 00:49 UTC
+      #8  may dim  2027-01-11 20:00 to 2027-01-12 01:55 UTC
+      #2  may dim  2027-01-11 20:59 to 2027-01-12 04:00 UTC
+      #3  may dim  2027-01-11 22:07 to 2027-01-12 04:00 UTC
+      #4  may dim  2027-01-11 23:17 to 2027-01-12 04:00 UTC
+      #5  may dim  2027-01-12 00:31 to 04:00 UTC
+      #6  may dim  2027-01-12 01:47 to 04:00 UTC
+      and 1 more
+
+      """
+    expect run_command("- {in_2027} --nights 7", input: log) == CommandResult { stdout: expected }
+  })
+}
+
 test "says when no window is worth watching" with scenarios {
   with_tool(() => {
     expect advice_for(two_sightings, "--nights 2")

@@ -250,6 +250,59 @@ test "a cycle that's still to come may be earlier than a vague sighting's" {
   expect_model_agrees([(0, 6), (72, 54)], [(23, 8), (14, 8)], [], 2)
 }
 
+// The model of a window's promise. Times are doubled, and each unit of a span is tried at its
+// middle, since nothing changes between two whole times.
+fn expected_to_rule_out(plan: Plan) -> F64 {
+  var total = 0.0
+  for truth in plan.forecasts {
+    var unseen = 1.0
+    for times in truth.dimmings {
+      var moments = List.filled_by(times.length(), unit => 2 * (times.start + unit) + 1)
+      if moments.is_empty() { moments.push(2 * times.start) }
+      seen = moments.filter(moment => 2 * plan.window.start <= moment <= 2 * plan.window.end)
+      total += F64(seen.sum(moment => ruled_out_at(moment, plan))) / F64(moments.size)
+      unseen *= F64(moments.size - seen.size) / F64(moments.size)
+    }
+
+    if truth.may_stay_quiet and plan.most_left == plan.forecasts.size {
+      total += unseen * F64(plan.forecasts.count(other => not other.may_stay_quiet))
+    }
+  }
+
+  total / F64(plan.forecasts.size)
+}
+
+fn ruled_out_at(moment: Int, plan: Plan) -> Int {
+  plan.forecasts.count(other => other.dimmings.all(times => {
+    moment < 2 * (times.start - plan.precision) or moment > 2 * (times.end + plan.precision)
+  }))
+}
+
+test "of the windows that tie, it picks the soonest that's expected to rule out most" (
+  gap: Digit,
+  margins: (Digit, Digit),
+  precision: Digit,
+  length: Digit,
+  step: Digit,
+) {
+  second = 100 + 3 * gap
+  sightings = [span(0, margins.0), span(second, second + margins.1)]
+  candidates = solve(evidence(each(22, 33, 45), 140, sightings))
+  windows = List.filled_by(12, index => {
+    start = 400 - index * (11 + step)
+    span(start, start + 1 + 4 * length)
+  })
+
+  plans = windows.map(window => Plan(candidates, window, precision))
+  fewest = plans.map(plan => plan.most_left).min()
+  tied = plans.filter(plan => plan.most_left == fewest and plan.most_left > 1)
+  most = tied.map(plan => expected_to_rule_out(plan)).max() else return
+  if most == 0.0 { return }
+
+  best = tied.filter(plan => expected_to_rule_out(plan) > most - 1e-9).map(plan => plan.window)
+  expect choice(candidates, windows, precision)?.0 == best.min_by(window => window.start)
+}
+
 type Work = Int where 0 <= it <= 100
 
 test "with too little to spend it gives up, and never makes another choice" (

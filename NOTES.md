@@ -4,6 +4,10 @@
 - A repeated start may only take the name of an end "on the same date". Is `24:00` on that date, as
   in Berlin's `quiet 2026-10-25 02:45 to 24:00 CET`? For now it is, since dates go by what's
   written, and no day is guessed. `to 00:00 CET` is refused.
+- If a candidate has several predictions in a window, what is it "expected to rule out"? For now,
+  each one's timing is weighed by itself and they're added up, so a candidate that two timings would
+  rule out counts twice. The chance of seeing nothing is that of missing each, as if they were
+  independent, and is 0 if the candidate has to dim.
 
 ## Rules that must always hold
 1. Every period in a candidate puts each of my sightings within its uncertainty, at the whole cycle
@@ -47,11 +51,10 @@
   candidates, even if they then split.
 - A window is judged by one outcome: no dimming in all of it, or one timing with the median
   uncertainty of her sightings. Seeing several dimmings can only leave fewer candidates.
-- Of windows that tie, the one whose sighting is likely to rule out most is picked, and then the
-  soonest. If they're sure to leave just one candidate, it's the soonest.
+- If windows tie, and are sure to leave just one candidate, the soonest is picked. Otherwise their
+  estimates are compared to about seven digits.
 - Forecasts are rounded outward to the millisecond before a window's candidates are counted.
 - If no window is sure to rule out a candidate, one is picked if any might, however slim the chance.
-  It's the one that's estimated to rule out most, by a sighting or by seeing nothing.
 - If no window might rule one out, she's told so, and is offered the soonest in which any may dim,
   if there is one. Of two that start together, it's the longer.
 - With one candidate, the soonest window in which it may dim is picked.

@@ -34,6 +34,13 @@ watched, add what happened to the log and run it again. A candidate that's left 
 several, so the new list can be longer. If no window is likely to tell the candidates apart, you're
 offered the soonest in which any may dim, since another timing may still narrow them.
 
+The best window is the one that's sure to leave the fewest candidates. If none is sure to rule one
+out, it's the one that's expected to rule out most, by a timing or by seeing nothing, and then the
+soonest. That takes every candidate as equally likely, and each predicted dimming as equally likely
+at any moment of its span, including any part outside the window. So "the best chance" is only an
+estimate. A timing is weighed in the same way where windows that are sure to help tie, unless they'd
+leave just one candidate, when it's the soonest.
+
 Without `--now`, it plans from the present. `--nights N` looks N nights ahead in place of 30, and
 `-` reads the log from standard input. It exits with 1 if no period fits, with 2 for a mistake in
 the log or the command line, with 3 if there are too many possibilities, and with 101 and a message
@@ -241,8 +248,8 @@ times are rounded outward, so it may include a candidate that misses by less tha
 - That a count isn't too high, against solving again after each possible outcome, with one to five
   sightings and up to four quiet stretches.
 - Nights, against reading the clock every quarter of an hour around its changes in four zones.
-- The usual uncertainty, other ties between windows, and which has the best chance when none is sure
-  to help, on examples.
+- Other ties between windows, and which has the best chance when none is sure to help, against
+  trying every moment of each prediction. The usual uncertainty, on examples.
 - Printing, on examples and by reading the output back for a simulated star and generated windows.
 - The limits, on logs on either side of them in test/limits.sh. slow/runaway.py, which is run by
   hand, scales up 50 kinds of log until the program gives up, with and without `--doubt`, and checks

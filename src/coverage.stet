@@ -60,6 +60,35 @@ pub fn Coverage.peak(self) -> Int {
   peak
 }
 
+// A coverage with running totals of its starts and its ends, each from 0.
+pub type Averages { coverage: Coverage, start_totals: List<i128>, end_totals: List<i128> }
+
+pub fn Averages.new(take coverage: Coverage) -> Averages {
+  start_totals = running_totals(coverage.starts)
+  end_totals = running_totals(coverage.ends)
+  Averages { coverage, start_totals, end_totals }
+}
+
+// Returns the average, over the span, of how far the count is below `full`.
+pub fn Averages.shortfall(self, full: Int, span: Span) -> F64 {
+  if span.length() == 0 { return F64(full - @coverage.count_at(span.start)) }
+  covered = @length_before(span.end) - @length_before(span.start)
+  F64(i128(full) * span.length() - covered) / F64(span.length())
+}
+
+// Adds up the part of each span that's before `time`.
+fn Averages.length_before(self, time: Int) -> i128 {
+  started = @coverage.starts.partition_point(start => start < time)
+  ended = @coverage.ends.partition_point(end => end < time)
+  @end_totals[ended] + i128(started - ended) * time - @start_totals[started]
+}
+
+fn running_totals(times: [Int]) -> List<i128> {
+  var totals = List.filled(times.size + 1, i128(0))
+  for index, time in times { totals[index + 1] = totals[index] + time }
+  totals
+}
+
 spec fn is_rising(times: [Int]) -> Bool { times.sorted((a, b) => a < b) }
 
 spec fn count_below(times: [Int], limit: Int) -> Int { times.count(time => time < limit) }

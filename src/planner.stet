@@ -3,7 +3,7 @@
 part proofs/planner
 
 import ./budget { Budget, TooMuch }
-import ./coverage { Coverage }
+import ./coverage { Averages, Coverage }
 import ./forecast {
   Forecast, agrees_if_it_may_be_seen, may_be_quiet, may_be_seen, some_outcome_agrees,
   work_to_forecast,
@@ -266,8 +266,8 @@ fn Plan.forecasts_differ(self) -> Bool {
   not @forecasts.all(forecast => forecast.agrees_throughout(possible, @precision))
 }
 
-// Breaks ties. It estimates how many candidates a sighting would rule out, weighted by the chance
-// of one. If the window isn't sure to help, seeing nothing is weighed too.
+// Breaks ties. For each candidate, it adds up how many a sighting is expected to rule out if that's
+// the true one. If the window isn't sure to help, seeing nothing is weighed too.
 fn Plan.promise(self) -> F64 {
   claim if @most_left == 1 {
     result == if @settles_it() { 1.0 } else { 0.0 }
@@ -278,45 +278,44 @@ fn Plan.promise(self) -> F64 {
     return if @may_dim() { 1.0 } else { 0.0 }
   }
 
-  ruled_out = @ruled_out_by_sightings()
-  ruled_out_by_quiet = @forecasts.count(forecast => not forecast.may_stay_quiet)
-  var total = 0.0, next = 0
-  for forecast in @forecasts {
-    var quiet_chance = 1.0
-    for times in forecast.dimmings {
-      inside = times.overlap(@window) else continue
-      chance = F64(inside.length() + 1) / F64(times.length() + 1)
-      total += chance * F64(ruled_out[next])
-      next += 1
-      quiet_chance *= 1.0 - chance
-    }
+  by_quiet = if @most_left == @forecasts.size { @ruled_out_by_quiet() } else { 0.0 }
 
-    if forecast.may_stay_quiet and @most_left == @forecasts.size {
-      // It counts three times, as a sighting has three samples.
-      total += quiet_chance * F64(3 * ruled_out_by_quiet)
-    }
+  // The last digits are dropped, so that rounding in a sum doesn't put a later window first.
+  F64(F32(@ruled_out_by_sightings() + by_quiet))
+}
+
+fn Plan.ruled_out_by_sightings(self) -> F64 {
+  agreeing = Averages(agreement(@forecasts, @window, @precision))
+
+  // With millions of them, it's many times faster to look them up in order of time.
+  var dimmings = @forecasts.flat_map(forecast => forecast.dimmings)
+  dimmings.sort_by_int(times => times.start)
+  var total = 0.0
+  for times in dimmings {
+    inside = times.overlap(@window) else continue
+    total += chance_in(@window, times) * agreeing.shortfall(@forecasts.size, inside)
   }
 
   total
 }
 
-// For each dimming in the window, in the forecasts' order, adds up how many candidates a sighting
-// would rule out at its start, its middle and its end.
-fn Plan.ruled_out_by_sightings(self) -> List<Int> {
-  agreeing = agreement(@forecasts, @window, @precision)
-  dimmings = @forecasts.flat_map(forecast => forecast.dimmings_in(@window))
-
-  // With millions of them, it's many times faster to look them up in order of time.
-  var order = List.filled_by(dimmings.size, index => index)
-  order.sort_by_int(index => dimmings[index].start)
-  var ruled_out = List.filled(dimmings.size, 0)
-  for index in order {
-    times = dimmings[index]
-    samples = [times.start, times.start + times.length() / 2, times.end]
-    ruled_out[index] = samples.sum(time => @forecasts.size - agreeing.count_at(time))
+fn Plan.ruled_out_by_quiet(self) -> F64 {
+  ruled_out = @forecasts.count(forecast => not forecast.may_stay_quiet)
+  var total = 0.0
+  for forecast in @forecasts {
+    if not forecast.may_stay_quiet { continue }
+    var chance = 1.0
+    for times in forecast.dimmings { chance *= 1.0 - chance_in(@window, times) }
+    total += chance * F64(ruled_out)
   }
 
-  ruled_out
+  total
+}
+
+// A dimming is taken to be equally likely at any moment of its times.
+fn chance_in(window: Span, times: Span) -> F64 {
+  inside = times.overlap(window) else return 0.0
+  if times.length() == 0 { 1.0 } else { F64(inside.length()) / F64(times.length()) }
 }
 
 // Its count at a time is how many candidates a sighting at that time would leave.

@@ -59,6 +59,18 @@ test "candidates may be told apart early, late or midway through a span" {
   expect promise_of([[span(0, 20)], [span(0, 20)]]) == 0.0
 }
 
+test "a timing is weighed by how much of its span would rule a candidate out" {
+  // The first is ruled out by nothing, and the second by a tenth of the first's span.
+  expect promise_of([[span(0, 20)], [span(2, 20)]]) == F64(F32(0.1))
+  expect promise_of([[span(10, 50)], []]) == 0.25
+  expect promise_of([[span(5, 5)], [span(6, 6)], [span(5, 5)]]) == 4.0
+}
+
+test "windows that promise the same tie, however their sums are rounded" {
+  // As floats, 0.1 + 0.2 isn't 0.3.
+  expect promise_of([[span(19, 29)], [span(-8, 2)]]) == promise_of([[span(17, 27)], []])
+}
+
 test "a window is picked if the candidates differ anywhere in it" {
   // Both have to dim, and only a sighting at 1006 would rule out the second.
   candidates = solve(evidence(1000, 1000, [span(1, 19)])) + solve(evidence(16, 16, [span(0, 12)]))

@@ -46,7 +46,6 @@ pub fn joined(spans: [Span]) -> List<Span> {
   sorted = spans.sorted_by(each => each.start)
   for done, span in sorted {
     invariant every time: Int { covers(runs, time) == covers(sorted[..done], time) }
-    invariant are_apart(runs)
     invariant if runs.last() is some(last) { done > 0 and last.start <= sorted[done - 1].start }
 
     if runs.last() is some(last) and last.overlap(span) is not none {

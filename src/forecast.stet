@@ -57,7 +57,15 @@ pub fn Forecast.new(candidate: Candidate, window: Span, precision: Size) -> Fore
     if candidate.holds(star) and dimmings.is_empty() { star.is_quiet_in(window) }
   }
 
-  Forecast { dimmings: joined(dimmings), may_stay_quiet }
+  // Joining the spans loses no dimming.
+  runs = joined(dimmings)
+  prove every star: Ephemeris {
+    every cycle: Cycle {
+      if star.dims_in_one_of(dimmings, cycle.number) { star.dims_in_one_of(runs, cycle.number) }
+    }
+  }
+
+  Forecast { dimmings: runs, may_stay_quiet }
 }
 
 // Keeping and sorting a cycle's times costs about as much as reading 8 bounds. A region costs

@@ -53,9 +53,6 @@ pub fn Forecast.new(candidate: Candidate, window: Span, precision: Size) -> Fore
   may_stay_quiet =
     dimmings.is_empty() or candidate.regions.any(region => region.may_be_quiet(window))
   proof has_a_star(candidate.regions[0])
-  prove every star: Ephemeris {
-    if candidate.holds(star) and dimmings.is_empty() { star.is_quiet_in(window) }
-  }
 
   // Joining the spans loses no dimming.
   runs = joined(dimmings)

@@ -1,13 +1,7 @@
-import ./fraction { Periods }
-import ./solver { Evidence, solve }
-
-fn span(start: Int, end: Int) -> Span { Span { start, end } }
+import ./helpers { evidence, span }
 
 // Its next dimmings are from 197 to 203, and from 295 to 305.
-fn candidate() -> Candidate {
-  periods = Periods.between(90, 110) else panic("the test's range is valid")
-  solve(Evidence { periods, sightings: [span(-1, 1), span(99, 101)], quiet: [] })[0]
-}
+fn candidate() -> Candidate { solve(evidence(90, 110, [span(-1, 1), span(99, 101)]))[0] }
 
 test "a dimming is sure, possible or ruled out" {
   expect Forecast(candidate(), span(190, 210), 0)
@@ -23,8 +17,7 @@ test "a window that's longer than the period can't stay quiet, though no one cyc
 }
 
 test "a cycle that only the first sighting would allow in the window is left out" {
-  periods = Periods.between(100, 100) else panic("the test's range is valid")
-  sharpened = solve(Evidence { periods, sightings: [span(-40, 40), span(99, 101)], quiet: [] })[0]
+  sharpened = solve(evidence(100, 100, [span(-40, 40), span(99, 101)]))[0]
   expect Forecast(sharpened, span(190, 270), 0).dimmings == [span(199, 201)]
 }
 
@@ -54,8 +47,7 @@ test "a dimming at the very edge of the window is predicted, and one just outsid
 }
 
 test "a span may be sure to hold a dimming, though no one cycle is" {
-  periods = Periods.between(10, 12) else panic("the test's range is valid")
-  vague = solve(Evidence { periods, sightings: [span(0, 0)], quiet: [] })[0]
+  vague = solve(evidence(10, 12, [span(0, 0)]))[0]
   expect predicted(vague, span(200, 213)) == [(span(200, 213), true)]
   expect predicted(vague, span(204, 216)) == [(span(204, 216), false)]
 }

@@ -1,6 +1,4 @@
-fn periods(shortest: Int, longest: Int) -> Periods {
-  Periods.between(shortest, longest) else panic("the test's range is valid")
-}
+import ./helpers { periods }
 
 test "fractions are compared exactly, even where a float can't tell them apart" {
   large = Int.max_value()

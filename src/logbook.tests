@@ -1,13 +1,10 @@
 import unicode
+import ./helpers { periods, utc, zone_named }
 import ./span { joined }
 
 const minute = 60_000
 const day = 86_400_000
 const header = "zone Europe/Berlin\nperiod 12h to 2.5d\n"
-
-fn utc(text: Str) -> Int {
-  (time.parse("{text}:00Z") else panic("the test's time is valid")).ms()
-}
 
 fn read(text: Str) -> Logbook { parse(text, utc("2027-01-07T12:00")) }
 
@@ -18,7 +15,7 @@ fn around(text: Str, margin: Int) -> Span {
 test "reads a log with comments, blank lines and Windows line ends" {
   evidence =
     read("\u{feff}# Algol\r\n{header}\r\n seen\t2026-01-04  21:30 +- 10m # hazy\r\n").evidence
-  expect evidence.periods == Periods.between(day / 2, day * 5 / 2)
+  expect evidence.periods == periods(day / 2, day * 5 / 2)
   expect evidence.sightings == [around("2026-01-04T20:30", 10 * minute)]
 }
 
@@ -72,7 +69,7 @@ fn clock_text(at: Quarter) -> Text { "{(at / 4).zero_pad(2)}:{(at % 4 * 15).zero
 
 test "in no zone is a range taken for one time" (from: Quarter, summer: Bool) {
   name = each("UTC", "Europe/Berlin", "America/New_York", "America/St_Johns")
-  local_zone = tzdata.load(name) else panic("that's a zone")
+  local_zone = zone_named(name)
   start = "2026-{if summer { "07" } else { "01" }}-04 {clock_text(from)}"
   for to in 0..96 {
     end = clock_text(to)
@@ -105,7 +102,7 @@ test "the form that's shown for a repeated time is accepted on either side of UT
     ("America/New_York", "2026-11-01", "01:30", "-05:00"),
     ("Europe/Berlin", "2026-10-25", "02:30", "+01:00"),
   )
-  local_zone = tzdata.load(name) else panic("that's a zone")
+  local_zone = zone_named(name)
   expect parse_time("{date} {clock}", local_zone) fails :repeated_time
 
   example = Problem.repeated_time.message.cut_last(' ').1 else panic("it has several words")
@@ -126,8 +123,6 @@ test "quiet stretches that touch are one, and a break between them is kept" {
     Span { start: utc("2026-01-06T00:01"), end: utc("2026-01-06T01:00") },
   ]
 }
-
-fn zone_named(name: Str) -> Zone { tzdata.load(name) else panic("that's a zone") }
 
 fn in_berlin(stretch: Str) -> Span { parse_stretch(stretch, zone_named("Europe/Berlin")) }
 
@@ -421,7 +416,7 @@ test "any other period has to be whole milliseconds" {
   text = each("2.86726581d", "1w0.0000001d", "8.64ms", "1.0000001h", "1.0000001w", "1d0.0005s")
   expect parse_periods("{text} to 10d") fails :too_fine
   expect parse_periods("1ms to {text}") fails :too_fine
-  expect parse_periods("0.00000125d to 1.5s") == Periods.between(108, 1500)
+  expect parse_periods("0.00000125d to 1.5s") == periods(108, 1500)
 }
 
 test "a range in days is positive and in order, to the last place" {
@@ -541,7 +536,7 @@ test "each line reaches the solver unchanged, in any order and style" (
 ) {
   lines = [Line { ..first, kind: :seen }] + others
   log = read(written(lines, places).join("\n"))
-  expect log.evidence.periods == Periods.between(day / 2, day * 5 / 2)
+  expect log.evidence.periods == periods(day / 2, day * 5 / 2)
   expect log.evidence.sightings == in_order(spans_of(lines, :seen))
   expect log.evidence.quiet == joined(spans_of(lines, :quiet))
   expect in_order(log.schedule.windows) == in_order(spans_of(lines, :window))

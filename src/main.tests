@@ -1,7 +1,7 @@
 // These tests run the real main on a simulated machine.
 import server/scenarios { CommandResult, run_command }
 import ./forecast { Forecast }
-import ./fraction { Periods }
+import ./helpers { periods }
 
 const two_sightings = """
   zone UTC
@@ -1058,7 +1058,7 @@ test "a simulated star is among the candidates, and its forecast comes true" (
   last = (epoch + cycle * period) * 1000
   today = last + (Int(hours_to_wait) + 1) * 3_600_000
   log = logbook.parse(text, today)
-  truth = Periods.between(period * 1000, period * 1000) else panic("it's positive")
+  truth = periods(period * 1000, period * 1000)
   matching = solver.solve(log.evidence).filter(candidate => {
     candidate.cycles == cycles and candidate.periods.joined(truth) is not none
   })

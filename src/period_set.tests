@@ -1,15 +1,13 @@
-fn interval(shortest: Int, longest: Int) -> Periods {
-  Periods.between(shortest, longest) else panic("the test's range is valid")
-}
+import ./helpers { periods }
 
 test "intervals that touch hold an interval between them, and a gap doesn't" {
-  expect PeriodSet([interval(5, 9), interval(1, 5)]).has_all(interval(1, 9))
-  expect not PeriodSet([interval(6, 9), interval(1, 5)]).has_all(interval(1, 9))
+  expect PeriodSet([periods(5, 9), periods(1, 5)]).has_all(periods(1, 9))
+  expect not PeriodSet([periods(6, 9), periods(1, 5)]).has_all(periods(1, 9))
 }
 
 type Small = Int where 1 <= it <= 8
 
-fn ordered(ends: (Small, Small)) -> Periods { interval(min(ends.0, ends.1), max(ends.0, ends.1)) }
+fn ordered(ends: (Small, Small)) -> Periods { periods(min(ends.0, ends.1), max(ends.0, ends.1)) }
 
 test "agrees with trying every half" (given: List<(Small, Small)>, asked: (Small, Small)) {
   var is_covered = true

@@ -1,12 +1,6 @@
 import ./fraction { Periods }
+import ./helpers { evidence, span }
 import ./solver { Evidence, solve }
-
-fn span(start: Int, end: Int) -> Span { Span { start, end } }
-
-fn evidence(shortest: Int, longest: Int, take sightings: List<Span>) -> Evidence {
-  periods = Periods.between(shortest, longest) else panic("the test's range is valid")
-  Evidence { periods, sightings, quiet: [] }
-}
 
 // These have periods near 200, 300 and 600, from `shortest` up.
 fn aliases(shortest: Int) -> List<Candidate> {

@@ -1,11 +1,9 @@
+import ./helpers { periods, span }
+
 const all_time = Span { start: Int.min_value(), end: Int.max_value() }
 
-fn span(start: Int, end: Int) -> Span { Span { start, end } }
-
 // Cycle 0 is at 0, give or take 1.
-fn start(shortest: Int, longest: Int) -> Region {
-  Region(Periods.between(shortest, longest) else panic("the test's range is valid"), span(-1, 1))
-}
+fn start(shortest: Int, longest: Int) -> Region { Region(periods(shortest, longest), span(-1, 1)) }
 
 fn Region.after(self, clue: Clue, cycle: Int) -> Region {
   @narrowed(clue, cycle) else panic("the test's clue fits")

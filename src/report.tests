@@ -2,6 +2,7 @@ import time
 import tzdata
 import ./forecast { Forecast }
 import ./fraction { Mixed }
+import ./helpers { evidence, span, utc, zone_named }
 import ./logbook
 import ./solver
 
@@ -40,8 +41,8 @@ test "an offset is rounded down to the minute, and has no side if that's 0" {
 }
 
 test "a stretch names both offsets if the clocks change in it" {
-  berlin = tzdata.load("Europe/Berlin") else panic("that's a zone")
-  start = (time.parse("2026-10-25T00:30:00Z") else panic("that's a time")).ms()
+  berlin = zone_named("Europe/Berlin")
+  start = utc("2026-10-25T00:30")
   expect stretch_text(Span { start, end: start + 60 * minute }, berlin)
     == "2026-10-25 02:30 CEST to 02:30 CET"
 }
@@ -64,7 +65,7 @@ fn read_back(date: Str, clock: Str) -> Int? {
 
 // Prints each window as the advice does, and pastes it into a log as both kinds of line.
 fn expect_pasted(windows: [Span], zone_name: Str) {
-  local_zone = tzdata.load(zone_name) else panic("that's a zone")
+  local_zone = zone_named(zone_name)
   var text = "zone {zone_name}\nperiod 1d to 2d\nseen 1970-01-01T00:00Z +- 1m\n"
   for window in windows {
     printed = stretch_text(window, local_zone)
@@ -87,7 +88,7 @@ test "a window that's pasted is the same window, around each zone's clock change
   set_time_limit(120s)
   minutes = [-1440, -300, -60, -45, -15, 0, 15, 45, 60, 300, 1425]
   for name in tzdata.names() {
-    local_zone = tzdata.load(name) else panic("that's a zone")
+    local_zone = zone_named(name)
     var at = new_year(2026), windows = List<Span>()
     while at < new_year(2028) {
       times = minutes.map(count => at.ms() + count * minute)
@@ -116,8 +117,7 @@ test "a precision that isn't whole minutes is shown in full" {
 
 // It doesn't dim again for ten days.
 fn dimming_at(at: Int) -> Candidate {
-  periods = Periods.between(10 * day, 10 * day) else panic("the test's range is valid")
-  solver.solve(Evidence { periods, sightings: [Span { start: at, end: at }], quiet: [] })[0]
+  solver.solve(evidence(10 * day, 10 * day, [span(at, at)]))[0]
 }
 
 // The first `dimming` candidates dim, each a minute before the last, and `absent` others don't.

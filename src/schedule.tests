@@ -1,17 +1,15 @@
-import tzdata
+import ./helpers { utc, zone_named }
 
-fn utc(text: Str) -> Int {
-  (time.parse("2027-{text}:00Z") else panic("the test's time is valid")).ms()
-}
+fn in_2027(text: Str) -> Int { utc("2027-{text}") }
 
-fn stretch(start: Str, end: Str) -> Span { Span { start: utc(start), end: utc(end) } }
+fn stretch(start: Str, end: Str) -> Span { Span { start: in_2027(start), end: in_2027(end) } }
 
 fn hours(start: Str, end: Str) -> Hours? {
   Hours { start: try TimeOfDay.parse(start), end: try TimeOfDay.parse(end) }
 }
 
 fn Schedule.in_berlin(self, now: Str, nights: Size) -> List<Span> {
-  @upcoming(tzdata.load("Europe/Berlin") else panic("that's a zone"), utc(now), nights)
+  @upcoming(zone_named("Europe/Berlin"), in_2027(now), nights)
 }
 
 test "with no schedule, she watches from 20:00 to 04:00" {
@@ -76,10 +74,10 @@ test "nights agree with looking at the clock every quarter of an hour" (
   wait: Quarter,
   nights: Nights,
 ) {
-  local_zone = tzdata.load(place.zone_name) else panic("that's a zone")
+  local_zone = zone_named(place.zone_name)
   start = quarter_of_day(from)
   end = quarter_of_day(to)
-  now = utc("{place.change}T00:00") + (3 * wait - 192) * quarter
+  now = in_2027("{place.change}T00:00") + (3 * wait - 192) * quarter
   windows = Schedule { nightly: Hours { start, end } }.upcoming(local_zone, now, nights)
   expect windows.size == nights
   last = windows.last() else return

@@ -1,8 +1,9 @@
+import ./helpers { periods }
+
 fn spans(pairs: [(Int, Int)]) -> List<Span> { pairs.map(((start, end)) => Span { start, end }) }
 
 fn evidence(shortest: Int, longest: Int, seen: [(Int, Int)], quiet: [(Int, Int)] = []) -> Evidence {
-  periods = Periods.between(shortest, longest) else panic("the test's range is valid")
-  Evidence { periods, sightings: spans(seen), quiet: spans(quiet) }
+  Evidence { periods: periods(shortest, longest), sightings: spans(seen), quiet: spans(quiet) }
 }
 
 fn describe(given: Evidence) -> List<Text> {

@@ -1,4 +1,4 @@
-fn span(start: Int, end: Int) -> Span { Span { start, end } }
+import ./helpers { span }
 
 test "spans that touch share an instant" {
   expect span(1, 3).overlap(span(3, 5)) == span(3, 3)

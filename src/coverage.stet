@@ -1,4 +1,5 @@
-// Counts how many of some spans hold a time.
+// A `Coverage` counts how many of some spans hold a time, and `Averages` averages that count over a
+// span of time.
 import ./span { Span }
 
 // Each list is sorted by itself.

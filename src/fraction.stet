@@ -40,20 +40,18 @@ pub spec fn Period.fits_within(self, cycles: Int, time: Int) -> Bool {
 }
 
 // Returns none unless 0 < shortest <= longest.
-pub fn Periods.between(shortest: Int, longest: Int) -> Periods? {
-  claim (result is not none) == (0 < shortest <= longest)
+pub fn Periods.from_ends(shortest: Fraction, longest: Fraction) -> Periods? {
+  claim (result is not none)
+    == (shortest.numerator > 0
+      and shortest.numerator * longest.denominator <= longest.numerator * shortest.denominator)
   claim if result is some(range) {
     every period: Period {
       range.holds(period)
-        == (shortest * period.denominator <= period.numerator <= longest * period.denominator)
+        == (shortest.numerator * period.denominator <= period.numerator * shortest.denominator
+          and period.numerator * longest.denominator <= longest.numerator * period.denominator)
     }
   }
 
-  Periods.from_ends(Fraction { numerator: shortest }, Fraction { numerator: longest })
-}
-
-// This is `between` for ends that needn't be whole.
-pub fn Periods.from_ends(shortest: Fraction, longest: Fraction) -> Periods? {
   if shortest.numerator <= 0 or longest.is_below(shortest) { return none }
   Periods { shortest, longest }
 }

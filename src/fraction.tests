@@ -9,9 +9,10 @@ test "fractions are compared exactly, even where a float can't tell them apart" 
 }
 
 test "a range is positive and in order" {
-  expect Periods.between(0, 5) is none
-  expect Periods.between(6, 5) is none
-  expect Periods.between(5, 5) is not none
+  five = Fraction { numerator: 5 }
+  expect Periods.from_ends(Fraction { numerator: 0 }, five) is none
+  expect Periods.from_ends(Fraction { numerator: 6 }, five) is none
+  expect Periods.from_ends(five, five) is not none
 }
 
 test "a limit moves one end to an exact fraction" {

@@ -5,7 +5,7 @@ import ./budget { Budget, TooMuch }
 import ./ephemeris { Cycle, Ephemeris, Explanation }
 import ./fraction { Fraction, Period, Periods }
 import ./region { Clue, Region, has_a_star, has_epoch, quiet_is_a_clue }
-import ./span { Span, covers, joined }
+import ./span { Span, covers }
 
 pub const most_candidates = 100_000
 const search_budget = Budget { total: 2_000_000_000, per_step: 16_000_000 }
@@ -355,21 +355,7 @@ fn comes_before(a: Branch, b: Branch) -> Bool {
 
 // The harm that must never happen. If her sightings are true, and the star never dimmed while she
 // watched in vain, then its period is listed. That's so whatever it did at any other time, and
-// wherever its cycles are counted from.
-pub proof fn the_true_period_is_listed(evidence: Evidence, watched: [Span], truth: Explanation) {
-  require evidence.periods.holds(truth.star.period), has_sightings(truth, evidence.sightings)
-  require every stretch in watched {
-    every cycle: Cycle { not truth.star.dims_in(stretch, cycle.number) }
-  }
-
-  claim if evidence.quiet == joined(watched) and solve(evidence) returns candidates {
-    any candidate in candidates { candidate.periods.holds(truth.star.period) }
-  }
-
-  true_evidence_keeps_the_period(evidence, truth.star)
-}
-
-// The same, without knowing the sightings' cycles or how the quiet stretches were joined.
+// however the quiet stretches were joined.
 pub proof fn true_evidence_keeps_the_period(evidence: Evidence, star: Ephemeris) {
   claim if evidence.is_true_of(star) and solve(evidence) returns candidates {
     any candidate in candidates { candidate.periods.holds(star.period) }

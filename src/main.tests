@@ -1,6 +1,6 @@
 // These tests run the real main on a simulated machine. Those in command/ do too, with a file for
 // each subject, and share the helpers below.
-import server/scenarios { CommandResult, run_command }
+import server/scenarios { CommandResult, run_command, write_file }
 
 pub const two_sightings = """
   zone UTC
@@ -38,6 +38,40 @@ test "lists the candidates, and picks a window" with scenarios {
       """
     expect run_command("star.txt {now}") == CommandResult { stdout: expected }
     expect run_command("- {now}", input: two_sightings) == CommandResult { stdout: expected }
+  })
+}
+
+test "reads a file with Windows line ends, and offers the rest of a window that has begun"
+    with scenarios {
+  with_tool(() => {
+    log = """
+      # Algol
+      zone UTC
+      period 2d to 7d
+      seen 2026-12-20 23:00 ± 10m
+      seen 2026-12-26 23:00 +/- 10m
+      window 2027-01-05 20:00 to 2027-01-06 04:00
+      window 2027-01-10 20:00 to 2027-01-11 04:00
+
+      """
+    expected = """
+      3 candidates fit 2 sightings and 0 quiet stretches.
+
+      #  Period in days          Exactly             Cycle of each sighting
+      1  2.0000000 to 2.0046297  2 to 433/216        0 3
+      2  2.9930555 to 3.0069445  431/144 to 433/144  0 2
+      3  5.9861111 to 6.0138889  431/72 to 433/72    0 1
+
+      Best of 1 upcoming window: 2027-01-10 21:15:30 to 2027-01-11 04:00 UTC
+      Whether you see no dimming or time one to +- 10m, at most 2 of these 3 will be left.
+
+      #2  dims  2027-01-10 22:00 to 2027-01-11 00:00 UTC
+      No dimming for #1, #3.
+
+      """
+    write_file("logs/star.txt", log.replace("\n", "\r\n"))
+    expect run_command("logs/star.txt --now 2027-01-10T21:15:30Z")
+      == CommandResult { stdout: expected }
   })
 }
 
@@ -84,6 +118,19 @@ test "prints the list alone if there's too much to compare" with scenarios {
       + "Raise the shortest period, or offer fewer windows.\n"
     expect run_command("-", input: "zone UTC\nperiod 1ms to 10d\nseen 2025-01-12 22:44 +- 0s")
       == CommandResult { stdout: expected + too_much }
+
+    shorter = """
+      1 candidate fits 1 sighting and 0 quiet stretches.
+
+      #  Period in days          Exactly          Cycle of each sighting
+      1  0.0000000 to 5.0000000  1/86400000 to 5  0
+
+
+      """
+    expect run_command(
+      "- {in_2027}",
+      input: "zone UTC\nperiod 1ms to 5d\nseen 2025-03-02 21:10 +- 0s",
+    ) == CommandResult { stdout: shorter + too_much }
   })
 }
 

@@ -37,6 +37,17 @@ test "a window is printed with its seconds" with scenarios {
   })
 }
 
+test "windows that touch or overlap aren't joined" with scenarios {
+  with_tool(() => {
+    // As one window, these would settle it.
+    windows = "window 2020-01-15 00:00 to 2020-01-16 12:00\n"
+      + "window 2020-01-16 {each("12:00", "06:00")} to 2020-01-17 04:00"
+    lines = advice_for(two_sightings + windows).lines()
+    expect lines[0] == "Best of 2 upcoming windows: 2020-01-15 00:00 to 2020-01-16 12:00 UTC"
+    expect lines[1].ends_with("at most 2 of these 3 will be left.")
+  })
+}
+
 test "says when a window isn't sure to help" with scenarios {
   with_tool(() => {
     expect advice_for(two_sightings + "nightly 20:00 to 22:00", "--nights 5") == """
@@ -277,6 +288,81 @@ test "each of a candidate's predictions is judged by itself" with scenarios {
       #1  may dim  2027-01-07 20:00 to 20:08 UTC
       #1  dims     2027-01-07 23:52 to 2027-01-08 00:08 UTC
       #1  may dim  2027-01-08 03:52 to 04:00 UTC
+
+      """
+    expect run_command("- {in_2027}", input: log) == CommandResult { stdout: expected }
+  })
+}
+
+test "a night and its prediction name both clocks if they change" with scenarios {
+  with_tool(() => {
+    log = """
+      zone Europe/Berlin
+      period 2d to 7d
+      seen 2027-03-13 01:50 +- 10m
+      seen 2027-03-19 01:50 +- 10m
+      nightly 21:00 to 05:00
+      """
+    expected = """
+      3 candidates fit 2 sightings and 0 quiet stretches.
+
+      #  Period in days          Exactly             Cycle of each sighting
+      1  2.0000000 to 2.0046297  2 to 433/216        0 3
+      2  2.9930555 to 3.0069445  431/144 to 433/144  0 2
+      3  5.9861111 to 6.0138889  431/72 to 433/72    0 1
+
+      Best of 1 upcoming window: 2027-03-27 21:00 CET to 2027-03-28 05:00 CEST
+      Whether you see no dimming or time one to +- 10m, at most 2 of these 3 will be left.
+
+      #2  dims  2027-03-28 01:10 CET to 03:30 CEST
+      No dimming for #1, #3.
+
+      """
+    expect run_command("- --now 2027-03-27T12:00:00Z --nights 1", input: log)
+      == CommandResult { stdout: expected }
+  })
+}
+
+test "predictions are in order of time, and many absent candidates are only counted"
+    with scenarios {
+  with_tool(() => {
+    log = """
+      zone UTC
+      period 8h to 7d
+      seen 2026-12-20 23:00 +- 1m
+      seen 2026-12-26 23:00 +- 1m
+      window 2027-01-08 22:00 to 2027-01-09 00:00
+      """
+    expected = """
+      18 candidates fit 2 sightings and 0 quiet stretches.
+
+       #  Period in days          Exactly                   Cycle of each sighting
+       1  0.3333333 to 0.3334105  1/3 to 4321/12960         0 18
+       2  0.3528594 to 0.3530229  4319/12240 to 4321/12240  0 17
+       3  0.3749131 to 0.3750869  4319/11520 to 4321/11520  0 16
+       4  0.3999074 to 0.4000926  4319/10800 to 4321/10800  0 15
+       5  0.4284722 to 0.4286707  617/1440 to 4321/10080    0 14
+       6  0.4614316 to 0.4616453  4319/9360 to 4321/9360    0 13
+       7  0.4998842 to 0.5001158  4319/8640 to 4321/8640    0 12
+       8  0.5453282 to 0.5455809  4319/7920 to 4321/7920    0 11
+       9  0.5998611 to 0.6001389  4319/7200 to 4321/7200    0 10
+      10  0.6665123 to 0.6668210  4319/6480 to 4321/6480    0 9
+      11  0.7498263 to 0.7501737  4319/5760 to 4321/5760    0 8
+      12  0.8569444 to 0.8573413  617/720 to 4321/5040      0 7
+      13  0.9997685 to 1.0002315  4319/4320 to 4321/4320    0 6
+      14  1.1997222 to 1.2002778  4319/3600 to 4321/3600    0 5
+      15  1.4996527 to 1.5003473  4319/2880 to 4321/2880    0 4
+      16  1.9995370 to 2.0004630  4319/2160 to 4321/2160    0 3
+      17  2.9993055 to 3.0006945  4319/1440 to 4321/1440    0 2
+      18  5.9986111 to 6.0013889  4319/720 to 4321/720      0 1
+
+      Best of 1 upcoming window: 2027-01-08 22:00 to 2027-01-09 00:00 UTC
+      Whether you see no dimming or time one to +- 1m, at most 15 of these 18 will be left.
+
+       #7  dims  2027-01-08 22:54 to 23:06 UTC
+      #13  dims  2027-01-08 22:54 to 23:06 UTC
+       #1  dims  2027-01-08 22:59 to 23:06 UTC
+      No dimming for 15 candidates.
 
       """
     expect run_command("- {in_2027}", input: log) == CommandResult { stdout: expected }

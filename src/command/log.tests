@@ -38,6 +38,18 @@ test "refuses a range that ends at her own zone's offset" with scenarios {
   })
 }
 
+test "refuses a time that her clock never showed" with scenarios {
+  with_tool(() => {
+    log = "zone Europe/Berlin\nperiod 2d to 7d\nseen 2026-12-20 23:00 +- 10m\n"
+    expect run_command("- {in_2027}", input: log + "seen 2026-03-29 02:30 +- 10m")
+      == refusal("line 4: the clocks skipped that time")
+
+    nights = "quiet 2026-07-04 22:00 to 02:00 CEST\nquiet 2026-12-28 20:00 to 23:00 CEST"
+    expect run_command("- {in_2027}", input: log + nights)
+      == refusal("line 5: a time may only be followed by your clock's short name at that time")
+  })
+}
+
 test "an uncertainty can't be as fine as a printed period" with scenarios {
   with_tool(() => {
     log = "zone UTC\nperiod 2.8672658d to 2.8673581d\nseen 2027-01-01 22:00 +- 0.0069444d"
@@ -102,6 +114,35 @@ test "a stretch may have offsets if it's all on one clock, or has both dates" wi
 
       """
     expect run_command("- {in_2027}", input: "zone Europe/Berlin\n{two_in_december}{stretches}")
+      == CommandResult { stdout: expected }
+  })
+}
+
+test "a repeated start may take the name of an end at 24:00" with scenarios {
+  with_tool(() => {
+    log = """
+      zone Europe/Berlin
+      period 2d to 7d
+      seen 2026-10-10 23:00 +- 10m
+      seen 2026-10-16 23:00 +- 10m
+      window 2026-10-25 02:45 to 24:00 CET
+      """
+    expected = """
+      3 candidates fit 2 sightings and 0 quiet stretches.
+
+      #  Period in days          Exactly             Cycle of each sighting
+      1  2.0000000 to 2.0046297  2 to 433/216        0 3
+      2  2.9930555 to 3.0069445  431/144 to 433/144  0 2
+      3  5.9861111 to 6.0138889  431/72 to 433/72    0 1
+
+      Best of 1 upcoming window: 2026-10-25 02:45 to 2026-10-26 00:00 CET
+      Whether you see no dimming or time one to +- 10m, at most 2 of these 3 will be left.
+
+      #2  dims  2026-10-25 21:20 to 22:40 CET
+      No dimming for #1, #3.
+
+      """
+    expect run_command("- --now 2026-10-24T12:00:00Z", input: log)
       == CommandResult { stdout: expected }
   })
 }
@@ -178,6 +219,35 @@ test "a window can be pasted with its clock's name" with scenarios {
       Whether you see no dimming or time one to +- 10m, at most 2 of these 3 will be left.
 
       #2  dims  2027-01-09 22:03 to 23:57 CET
+      No dimming for #1, #3.
+
+      """
+    expect run_command("- {in_2027}", input: log) == CommandResult { stdout: expected }
+  })
+}
+
+test "a clock's name may be a number behind UTC" with scenarios {
+  with_tool(() => {
+    log = """
+      zone America/Sao_Paulo
+      period 1d to 7d
+      seen 2026-12-20 23:00 +- 10m
+      seen 2026-12-26 23:00 +- 10m
+      quiet 2026-12-29 20:00 to 02:00 -03
+      window 2027-01-09 20:00 to 2027-01-10 02:00 -03
+      """
+    expected = """
+      3 candidates fit 2 sightings and 1 quiet stretch.
+
+      #  Period in days          Exactly             Cycle of each sighting
+      1  1.1972222 to 1.2027778  431/360 to 433/360  0 5
+      2  1.9953703 to 2.0046297  431/216 to 433/216  0 3
+      3  5.9861111 to 6.0138889  431/72 to 433/72    0 1
+
+      Best of 1 upcoming window: 2027-01-09 20:00 to 2027-01-10 02:00 -03
+      Whether you see no dimming or time one to +- 10m, at most 2 of these 3 will be left.
+
+      #2  dims  2027-01-09 22:03 to 23:57 -03
       No dimming for #1, #3.
 
       """

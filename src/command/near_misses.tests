@@ -161,6 +161,23 @@ test "says so if no one line is to blame" with scenarios {
   })
 }
 
+test "a wrong line that's written twice is two wrong lines" with scenarios {
+  with_tool(() => {
+    log = """
+      zone UTC
+      period 2.5d to 3.5d
+      seen 2026-12-20 22:00 +- 10m
+      seen 2026-12-26 22:00 +- 10m
+      seen 2027-01-01 22:00 +- 10m
+
+      """
+    wrong = "quiet 2026-12-23 20:00 to 02:00 UTC\n"
+    expect run_command("- {in_2027}", input: log + wrong).stdout.contains("gives 1 near miss.")
+    expect run_command("- {in_2027}", input: log + wrong + wrong).stdout
+      .ends_with("gives 0 near misses.\n")
+  })
+}
+
 test "short stretches join, and are left out one at a time" with scenarios {
   with_tool(() => {
     log = """

@@ -1,6 +1,7 @@
 #!/bin/sh
 # Runs the built program, $PROGRAM, on logs that are on either side of its limits.
 set -eu
+. "$(dirname "$0")/common.sh"
 
 fail() {
   echo "$1, for this log:"
@@ -10,12 +11,11 @@ fail() {
 
 # Takes the exit code to expect and any options, and reads the log's lines after its zone.
 run() {
-  expected_code=$1
+  exit_code=$1
   shift
   { echo 'zone UTC'; cat; } > log
-  code=0
-  timeout 75 "$PROGRAM" log --now 2027-01-07T12:00:00Z "$@" > out 2> err || code=$?
-  [ "$code" = "$expected_code" ] || fail "expected exit code $expected_code, but got $code"
+  expect_exit "$exit_code" timeout 75 "$PROGRAM" log --now 2027-01-07T12:00:00Z "$@" ||
+    fail 'that was the wrong exit code'
 }
 
 gives_up() {

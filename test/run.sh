@@ -1,22 +1,14 @@
 #!/bin/sh
 # Tests the output and exit codes of the built program, $PROGRAM. It runs in an empty folder.
 set -eu
-
-# Runs a command, saves what it prints in the files out and err, and checks its exit code.
-expect_exit() {
-  expected_code=$1
-  shift
-  code=0
-  "$@" > out 2> err || code=$?
-  if [ "$code" != "$expected_code" ]; then
-    echo "$*: expected exit code $expected_code, but got $code: $(cat err)"
-    exit 1
-  fi
-}
+. "$(dirname "$0")/common.sh"
+examples=$(dirname "$0")/../examples
 
 expect_text() {
   grep -qF -- "$2" "$1" || { echo "expected '$2' in $1, but got: $(cat "$1")"; exit 1; }
 }
+
+to_full_disk() { "$@" > /dev/full; }
 
 cat > star.txt <<'END'
 zone UTC
@@ -38,17 +30,14 @@ expect_exit 0 "$PROGRAM" --help
 expect_text out 'period 12h to 10d'
 
 # The example in README.md.
-expect_exit 0 "$PROGRAM" "$(dirname "$0")/../examples/star.txt" --now 2027-01-07T12:00:00Z
+expect_exit 0 "$PROGRAM" "$examples/star.txt" --now 2027-01-07T12:00:00Z
 expect_text out '4  2.8672658 to 2.8673581  311041/108480 to 311051/108480  0 98 136 226'
 expect_text out 'Best of 30 upcoming windows: 2027-01-19 20:00 to 2027-01-20 02:00 CET'
 
 # Its example of near misses.
-expect_exit 1 "$PROGRAM" "$(dirname "$0")/../examples/fast_clock.txt" --now 2027-01-07T12:00:00Z
+expect_exit 1 "$PROGRAM" "$examples/fast_clock.txt" --now 2027-01-07T12:00:00Z
 expect_text out '2  7     0h51m late  2.8672566 to 2.8673489  324/113 to 31105/10848  0 15 - 98'
 
 # Output that's lost is an error, though nothing fits.
-code=0
-"$PROGRAM" "$(dirname "$0")/../examples/fast_clock.txt" --now 2027-01-07T12:00:00Z \
-  > /dev/full 2> err || code=$?
-[ "$code" = 101 ] || { echo "expected exit code 101 on a full disk, but got $code"; exit 1; }
+expect_exit 101 to_full_disk "$PROGRAM" "$examples/fast_clock.txt" --now 2027-01-07T12:00:00Z
 expect_text err "The program couldn't write its standard output."

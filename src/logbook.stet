@@ -5,11 +5,15 @@ import time
 import tzdata
 import zone { ParsedTime, Zone }
 import ./ephemeris { Cycle, Ephemeris }
-import ./fraction { Fraction, Periods }
+import ./fraction { Periods }
 import ./observation { Observation, comes_from, evidence_from }
+import ./problem { Problem }
 import ./schedule { Hours, Schedule }
 import ./solver { Evidence, solve, true_evidence_keeps_the_period }
 import ./span { Span, covers }
+import ./values {
+  ends_of, instant_of, parse_hours, parse_periods, parse_sighting, parse_stamp, parse_time,
+}
 
 // `evidence` is made from `observations`, which are in the log's order.
 pub data Logbook {
@@ -21,32 +25,6 @@ pub data Logbook {
 
 // `line` is none if the mistake is a line that's missing.
 pub data Mistake { line: Int?, problem: Problem }
-
-pub table Problem | message: Str {
-  unknown_line    | "a line starts with zone, period, seen, quiet, nightly or window"
-  stray_break     | "there's a line break here that isn't LF or CR LF"
-  repeated        | "there's already a line of this kind"
-  no_zone         | "the log has to start with a line such as `zone Europe/Berlin` or `zone UTC`"
-  unknown_zone    | "expected the name of a time zone, such as Europe/Berlin or UTC"
-  no_period       | "the log needs a line such as `period 12h to 10d`"
-  no_sighting     | "the log needs a line such as `seen 2026-03-04 21:30 +- 10m`"
-  no_range        | "expected two values with `to` between them"
-  no_uncertainty  | "expected a time and its uncertainty, such as `2026-03-04 21:30 +- 10m`"
-  bad_time        | "expected a date and a time, such as 2026-03-04 21:30"
-  bad_offset      | "expected one time, and any offset after it has to be from -12:00 to +14:00"
-  like_a_range    | "expected one time, not a range. If that's an offset, join date and time with T"
-  bad_hours       | "expected two times of day, such as `21:00 to 02:30`"
-  repeated_time   | "the clocks showed that time twice, so add T and offset: 2026-11-01T01:30-05:00"
-  unnamed_start   | "the clocks showed the start twice, so add your clock's short name after it"
-  two_clocks      | "the start and the end aren't on the same clock, so add the end's date"
-  skipped_time    | "the clocks skipped that time"
-  wrong_name      | "a time may only be followed by your clock's short name at that time"
-  bad_duration    | "expected a length of time, such as 90s, 10m, 1h30m or 2.5d"
-  too_fine        | "times and lengths have to be whole milliseconds"
-  bad_periods     | "the shortest period comes first, and has to be more than zero"
-  backwards       | "a stretch has to end after it starts"
-  in_the_future   | "that hasn't happened yet"
-}
 
 // What the lines so far have said.
 data Draft {
@@ -242,40 +220,6 @@ fn has_stray_break(line: Str) -> Bool {
   ["\u{b}", "\u{c}", "\r", "\u{85}", "\u{2028}", "\u{2029}"].any(mark => line.trim().contains(mark))
 }
 
-fn parse_periods(text: Str) -> Periods {
-  (shortest, longest) = ends_of(text)
-  Periods.from_ends(parse_period(shortest), parse_period(longest)) else fail Problem.bad_periods
-}
-
-// Periods are printed in days to seven places. The last place is worth 8,640 microseconds, so a
-// Duration holds one exactly.
-fn parse_period(text: Str) -> Fraction {
-  if not is_days_to_seven_places(text) { return Fraction { numerator: parse_length(text) } }
-
-  length = time.parse_duration(text) else fail Problem.bad_duration
-  common = length.micros().gcd(1000)
-  Fraction { numerator: length.micros() / common, denominator: 1000 / common }
-}
-
-const digit_set = ascii_set("0123456789")
-
-fn is_days_to_seven_places(text: Str) -> Bool {
-  (whole, some(rest)) = text.cut('.') else return false
-  end = rest.skip(0, digit_set)
-
-  // With 1 in place of the number, any spelling of days, such as `2.5 days` or P2.5D, is one day.
-  unit = "{whole.trim_chars(digit_set)}1{rest[end..]}"
-  time.parse_duration(unit) == 24h and rest.bytes[min(7, end)..end].all(digit => digit == '0')
-}
-
-fn parse_sighting(text: Str, local_zone: Zone, now: Int) -> Span {
-  plain = text.replace("±", "+-").replace("+/-", "+-")
-  (when, some(uncertainty)) = plain.cut_text("+-") else fail Problem.no_uncertainty
-  at = parse_time(when.trim(), local_zone)
-  if at > now { fail Problem.in_the_future }
-  Span { start: at, end: at }.widened(parse_length(uncertainty.trim()))
-}
-
 fn parse_stretch(text: Str, local_zone: Zone) -> Span {
   // With both dates and no names, each end is read as a sighting's time is.
   claim if ends_of(text) returns ends
@@ -396,71 +340,6 @@ fn is_wholly_before(stamp: ParsedTime, start: Int, local_zone: Zone) -> Bool {
       (wall.date, wall.time) < (at_start.date, at_start.time)
     }
   }
-}
-
-fn parse_hours(text: Str) -> Hours {
-  (from, to) = ends_of(text)
-  Hours { start: parse_time_of_day(from), end: parse_time_of_day(to) }
-}
-
-fn parse_time_of_day(text: Str) -> time.TimeOfDay {
-  clock = time.TimeOfDay.parse(text) else fail Problem.bad_hours
-  if text.cut('.').1 is some(digits)
-      and digits.bytes.find_last_where(digit => digit != '0') is some(last)
-      and last >= 3 {
-    fail Problem.too_fine
-  }
-
-  clock
-}
-
-fn ends_of(text: Str) -> (Str, Str) {
-  (from, some(to)) = text.cut_text(" to ") else fail Problem.no_range
-  (from, to)
-}
-
-fn parse_time(text: Str, local_zone: Zone) -> Int { instant_of(parse_stamp(text), local_zone) }
-
-fn instant_of(stamp: ParsedTime, local_zone: Zone) -> Int {
-  match stamp.moment_in(local_zone) {
-    :unique(moment) => moment.ms()
-    :ambiguous(_, _) => fail Problem.repeated_time
-    :skipped(_, _) => fail Problem.skipped_time
-  }
-}
-
-fn parse_stamp(text: Str) -> ParsedTime {
-  // ISO 8601 would take a date by itself to mean midnight.
-  if not text.has(':') { fail Problem.bad_time }
-  parsed = zone.parse_iso8601(text) else fail Problem.bad_time
-  if parsed.extra_nanos != 0 { fail Problem.too_fine }
-
-  // Otherwise the range 21:30-22:00 would be read as one time, 22 hours behind UTC.
-  if parsed.offset is some(seconds) and not (-12h <= 1s * seconds <= 14h) {
-    fail Problem.bad_offset
-  }
-
-  if looks_like_a_range(text) { fail Problem.like_a_range }
-  parsed
-}
-
-// 01:00-02:00 is only a time and its offset if it's joined to its date by a T, or has a zone's name
-// after it, such as [America/Noronha].
-fn looks_like_a_range(text: Str) -> Bool {
-  (stamp, tags) = text.cut('[')
-  (date, some(clock)) = stamp.cut(' ') else return false
-  names_a_zone = tags is some(names) and tzdata.load(names.cut(']').0) is not none
-  clock.has('-') and not date.has('T') and not names_a_zone
-}
-
-fn parse_length(text: Str) -> Size {
-  length = time.parse_duration(text) else fail Problem.bad_duration
-  if length.micros() % 1000 != 0 { fail Problem.too_fine }
-
-  // It was rounded down to the microsecond, which only shows when its negative is read too.
-  negative = time.parse_duration("-" + text.trim_prefix("+").replace(" ", ""))
-  if negative is some(other) and other.micros() != -length.micros() { fail Problem.too_fine }
-  Size.of(length.ms()) else fail Problem.bad_duration
 }
 
 // The line is true of the star. Those that aren't evidence are true of any.

@@ -1,4 +1,4 @@
-import ./helpers { utc, zone_named }
+import ./helpers { Quarter, utc, zone_named }
 
 fn in_2027(text: Str) -> Int { utc("2027-{text}") }
 
@@ -62,7 +62,6 @@ table Place       | zone_name: Str        | change: Str {
 }
 
 const quarter = 900_000  // of an hour
-type Quarter = Int where 0 <= it < 96
 type Nights = Int where 0 <= it <= 4
 
 fn quarter_of_day(count: Quarter) -> TimeOfDay { TimeOfDay.from_ms_since_midnight(count * quarter) }

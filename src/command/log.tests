@@ -1,7 +1,7 @@
 // Which logs the command accepts, and how it refuses the others.
 import server/scenarios { CommandResult, run_command }
-import ../logbook
 import ../main { in_2027, two_sightings, with_tool }
+import ../problem { Problem }
 
 const two_in_december = """
   period 2d to 3d
@@ -34,7 +34,7 @@ test "refuses a range that ends at her own zone's offset" with scenarios {
       seen 2026-12-01 04:45 +- 5m
       seen 2026-12-04 04:30-05:00 +- 5m
       """
-    expect run_command("-", input: log) == refusal("line 4: {logbook.Problem.like_a_range.message}")
+    expect run_command("-", input: log) == refusal("line 4: {Problem.like_a_range.message}")
   })
 }
 
@@ -171,8 +171,7 @@ test "refuses a start without a date" with scenarios {
       window 2027-01-10 20:00 to 23:00
       quiet 20:00 to 23:00
       """
-    expect run_command("- {in_2027}", input: log)
-      == refusal("line 6: {logbook.Problem.bad_time.message}")
+    expect run_command("- {in_2027}", input: log) == refusal("line 6: {Problem.bad_time.message}")
   })
 }
 

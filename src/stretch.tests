@@ -217,6 +217,16 @@ test "a name that's a number ahead of UTC is still an offset" {
     == Span { start: utc("2026-12-28T17:00"), end: utc("2026-12-28T23:00") }
 }
 
+test "a repeated start takes the end's name, even one that the end reads as an offset" {
+  expect parse_stretch("2026-10-25 00:15 to 00:45 +00", zone_named("Atlantic/Azores"))
+    == Span { start: utc("2026-10-25T00:15"), end: utc("2026-10-25T00:45") }
+}
+
+test "a problem with the start is reported before one with the end" {
+  expect in_berlin("2026-10-25 02:30 to {each("dawn", "dawn EST")}") fails :repeated_time
+  expect in_berlin("2026-10-25 02:30 to dawn CET") fails :bad_time
+}
+
 test "a repeated time is refused if the clock had the same name both times" {
   moscow = zone_named("Europe/Moscow")
   expect parse_stretch("2014-10-25 22:00 to 01:30 MSK", moscow) fails :repeated_time

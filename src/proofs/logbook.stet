@@ -1,4 +1,4 @@
-// Invariants and lemmas for the log's claims.
+// What the invariants of `parse` say of a draft.
 part of logbook
 
 spec fn Draft.has(self, entry: Entry) -> Bool {
@@ -21,37 +21,4 @@ spec fn Draft.invents_nothing(self, lines: [Str], now: Int) -> Bool {
   every entry: Entry {
     if @has(entry) and entry is not :blank { says(lines, @zone, now, entry) }
   }
-}
-
-spec fn is_true_observation(kept: Observation, star: Ephemeris) -> Bool {
-  if kept.is_sighting {
-    any cycle: Cycle { star.dims_in(kept.span, cycle.number) }
-  } else {
-    every cycle: Cycle { not star.dims_in(kept.span, cycle.number) }
-  }
-}
-
-spec fn Logbook.is_true_without(self, wrong: Int, star: Ephemeris) -> Bool {
-  @evidence.periods.holds(star.period)
-    and @can_spare(wrong)
-    and every each in @observations { each.line == wrong or is_true_observation(each, star) }
-}
-
-proof fn the_other_observations_are_true(
-  log: Logbook,
-  lines: [Str],
-  now: Int,
-  wrong: Int,
-  star: Ephemeris,
-) {
-  require are_observations_of(log.observations, lines, log.zone, now)
-  require says(lines, log.zone, now, :period(log.evidence.periods))
-  require is_the_one_wrong_line(lines, log.zone, now, wrong, star)
-  claim any each in log.observations { each.line == wrong }
-  claim log.is_true_without(wrong, star)
-}
-
-proof fn the_shorter_log_is_true(log: Logbook, wrong: Int, star: Ephemeris) {
-  require log.is_true_without(wrong, star)
-  claim if log.without(wrong) is some(shorter) { shorter.is_true_of(star) }
 }

@@ -39,9 +39,17 @@ pub spec fn Ephemeris.dims_while_watched(self, times: Span, window: Span) -> Boo
   }
 }
 
-// No cycle dims strictly inside the span.
+// No cycle dims strictly inside the span. This is all that it takes to fit a quiet stretch, since
+// she may have missed a dimming at its very start or end.
 pub spec fn Ephemeris.is_quiet_in(self, span: Span) -> Bool {
   every cycle: Cycle {
     @lateness(cycle.number, span.start) <= 0 or @lateness(cycle.number, span.end) >= 0
   }
+}
+
+// No cycle dims in the span, even at an end. A `quiet` line has to be true in this stronger sense
+// for the star's period to be safe. Lines that touch are joined, so a star that dimmed just where
+// two of them meet would fit each by itself, and still be ruled out.
+pub spec fn Ephemeris.never_dims_in(self, span: Span) -> Bool {
+  every cycle: Cycle { not @dims_in(span, cycle.number) }
 }

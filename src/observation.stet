@@ -7,13 +7,18 @@ import ./span { Span, covers, joined }
 // `line` is counted from 1. If it isn't a sighting, it's a quiet stretch.
 pub data Observation { line: Int, is_sighting: Bool, span: Span }
 
-// The star fits this one line.
+// The star fits this one line, though it may dim at an end of a quiet stretch.
 pub spec fn Observation.is_fitted_by(self, star: Ephemeris) -> Bool {
   if @is_sighting {
     any cycle: Cycle { star.dims_in(@span, cycle.number) }
   } else {
     star.is_quiet_in(@span)
   }
+}
+
+// The line is true of the star. `Ephemeris.never_dims_in` says why that's more than fitting it.
+pub spec fn Observation.is_true_of(self, star: Ephemeris) -> Bool {
+  if @is_sighting { @is_fitted_by(star) } else { star.never_dims_in(@span) }
 }
 
 pub spec fn Observation.is_in(self, evidence: Evidence) -> Bool {

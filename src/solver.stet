@@ -392,7 +392,6 @@ pub spec fn Evidence.is_true_of(self, star: Ephemeris) -> Bool {
 
 spec fn is_in_a_quiet_stretch(star: Ephemeris, time: Int) -> Bool {
   any stretch: Span {
-    stretch.start <= time < stretch.end
-      and every cycle: Cycle { not star.dims_in(stretch, cycle.number) }
+    stretch.start <= time < stretch.end and star.never_dims_in(stretch)
   }
 }

@@ -6,7 +6,7 @@ spec fn Entry.is_true_of(self, star: Ephemeris) -> Bool {
   match self {
     :period(periods) => periods.holds(star.period)
     :seen(sighting) => any cycle: Cycle { star.dims_in(sighting, cycle.number) }
-    :quiet(stretch) => every cycle: Cycle { not star.dims_in(stretch, cycle.number) }
+    :quiet(stretch) => star.never_dims_in(stretch)
     :blank | :zone(_) | :nightly(_) | :window(_) => true
   }
 }
@@ -67,18 +67,10 @@ pub proof fn the_rest_of_the_log_is_true(text: Str, now: Int, wrong: Int, star: 
   }
 }
 
-spec fn is_true_observation(kept: Observation, star: Ephemeris) -> Bool {
-  if kept.is_sighting {
-    any cycle: Cycle { star.dims_in(kept.span, cycle.number) }
-  } else {
-    every cycle: Cycle { not star.dims_in(kept.span, cycle.number) }
-  }
-}
-
 spec fn Logbook.is_true_without(self, wrong: Int, star: Ephemeris) -> Bool {
   @evidence.periods.holds(star.period)
     and @can_spare(wrong)
-    and every each in @observations { each.line == wrong or is_true_observation(each, star) }
+    and every each in @observations { each.line == wrong or each.is_true_of(star) }
 }
 
 proof fn the_other_observations_are_true(

@@ -1,5 +1,13 @@
 // Limits time and memory by counting work, so that every machine gives up on the same logs.
 // slow/runaway.py checks what the counts come to in seconds and bytes.
+//
+// Each job has its own budget, and says there what it pays for: solver.stet finds the candidates,
+// near_miss.stet finds the near misses, and planner.stet chooses a window. All three mostly try the
+// cycles that could fall at some time, in each region that's still open.
+
+// A unit of work is reading or copying one of a region's bounds, or one cycle number. Besides
+// those, a try has to keep and perhaps sort its result, which costs about this many units.
+pub const work_to_try = 8
 
 pub data TooMuch {}
 

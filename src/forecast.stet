@@ -1,6 +1,7 @@
 // Works out what a candidate says that she could see in a window.
 part proofs/forecast
 
+import ./budget { work_to_try }
 import ./ephemeris { Cycle, Ephemeris }
 import ./region { Clue, Region, has_a_star }
 import ./solver { Candidate, Evidence, solve }
@@ -65,15 +66,14 @@ pub fn Forecast.new(candidate: Candidate, window: Span, precision: Size) -> Fore
   Forecast { dimmings: runs, may_stay_quiet }
 }
 
-// Keeping and sorting a cycle's times costs about as much as reading 8 bounds. A region costs
-// something even if it has no cycle to try, so one more is counted.
+// A region costs something even if it has no cycle to try, so one more try is counted.
 pub fn work_to_forecast(candidate: Candidate, window: Span, precision: Size) -> i128 {
   clue = Clue.seen(window.widened(precision))
   var work: i128 = 0
   for region in candidate.regions {
     (first, last) = region.cycles_for(clue)
     tries = last - first + 1
-    work += i128(tries + 1) * (8 + region.work_to_time(first))
+    work += i128(tries + 1) * (work_to_try + region.work_to_time(first))
   }
 
   work

@@ -1,7 +1,7 @@
 // Finds the periods that would fit if one line of the log were wrong, by solving it without each.
 part proofs/near_miss
 
-import ./budget { Budget, TooMuch }
+import ./budget { Budget, TooMuch, work_to_try }
 import ./ephemeris { Ephemeris, Explanation }
 import ./forecast { Forecast, every_forecast_comes_true }
 import ./fraction { Mixed, Period }
@@ -15,9 +15,12 @@ import ./solver {
 }
 import ./span { Span }
 
+// Each shorter log is searched afresh, in the solver's steps. Each candidate, and each near miss so
+// far, is held until the end, so its size is taken off the limit for a step.
 const near_miss_budget = Budget { total: 1_000_000_000, per_step: 16_000_000 }
 
-// One search can leave these uncounted, but here there's a search for each line.
+// A search also sorts every observation, and gathers the branches that it ends with. One search can
+// leave those uncounted, but here there's a search for each line.
 const work_to_sort_a_line = 16
 const passes_to_gather = 4
 
@@ -165,7 +168,7 @@ fn nearest_offset(candidate: Candidate, time: Int, edit allowed: Budget) -> Offs
     // Only these cycles could come at that time, so the nearest is one of them or a neighbor.
     (first, last) = region.cycles_for(Clue.seen(Span { start: time, end: time }))
     for cycle in first - 1..=last + 1 {
-      allowed.spend_time(passes_for_an_offset * (8 + region.work_to_time(cycle)))
+      allowed.spend_time(passes_for_an_offset * (work_to_try + region.work_to_time(cycle)))
       offset = region.offset_from(cycle, time)
       if not Mixed(0).is_below(offset.length) { return offset }
       if nearest is not some(other) or offset.is_nearer_than(other) { nearest = offset }

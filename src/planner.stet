@@ -11,6 +11,7 @@ import ./forecast {
 import ./solver { Candidate }
 import ./span { Span, joined }
 
+// A step is one window, which costs `work_to_forecast` for each candidate.
 const planning_budget = Budget { total: 3_000_000_000, per_step: 50_000_000 }
 
 // A window that ties for the lowest count can take this many times as long again.

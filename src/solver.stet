@@ -1,13 +1,16 @@
 // Finds every period that fits the evidence, by trying each possible cycle number for each clue.
 part proofs/solver
 
-import ./budget { Budget, TooMuch }
+import ./budget { Budget, TooMuch, work_to_try }
 import ./ephemeris { Cycle, Ephemeris, Explanation }
 import ./fraction { Fraction, Period, Periods }
 import ./region { Clue, Region, has_a_star, has_epoch, quiet_is_a_clue }
 import ./span { Span, covers }
 
 pub const most_candidates = 100_000
+
+// A step is one sighting or quiet stretch. It tries each cycle that could fall there in each
+// branch, and a try costs `branch_size`.
 const search_budget = Budget { total: 2_000_000_000, per_step: 16_000_000 }
 
 // Each sighting's span holds a dimming. No dimming is strictly inside a quiet span, so those that
@@ -222,8 +225,9 @@ fn after_sighting(branches: [Branch], sighting: Span, edit allowed: Budget) -> L
   })
 }
 
-// A branch's fixed part is about as large as 8 bounds.
-fn branch_size(cycles: [Int], region: Region) -> Int { 8 + cycles.size + region.bound_count() }
+fn branch_size(cycles: [Int], region: Region) -> Int {
+  work_to_try + cycles.size + region.bound_count()
+}
 
 // Each cycle that's tried may copy the branch.
 fn Branch.work_to_split(self, clue: Clue) -> i128 {

@@ -23,6 +23,10 @@ pub fn Mixed.is_below(self, other: Mixed) -> Bool {
   if @whole != other.whole { @whole < other.whole } else { @part.is_below(other.part) }
 }
 
+pub fn Mixed.max(self, other: Mixed) -> Mixed {
+  if @is_below(other) { other } else { self }
+}
+
 // The periods from `shortest` to `longest`, in milliseconds. Both ends are included.
 pub data Periods { shortest: Fraction, longest: Fraction }
   where shortest.numerator > 0 and longest.numerator > 0 and shortest.is_at_most(longest)

@@ -2,7 +2,7 @@
 // is that certain cycles came no earlier, or no later, than certain times. Each such bound is a
 // straight line in the plane of epochs and periods, so those that fit form a convex region.
 import ./ephemeris { Cycle, Ephemeris }
-import ./fraction { Mixed, Period, Periods }
+import ./fraction { Fraction, Mixed, Period, Periods }
 import ./span { Span }
 
 data Bound { cycle: Int, time: Int }
@@ -211,142 +211,134 @@ pub fn Offset.is_nearer_than(self, other: Offset) -> Bool {
 // Compares `time` with the nearest at which the cycle may come. This is as much work as `times_of`,
 // but doesn't round, since that could make a tie of two offsets that differ.
 pub fn Region.offset_from(self, cycle: Int, time: Int) -> Offset {
-  early = least_gap(@periods, @floors, 1, cycle, time)
+  var early = Mixed(0), late = Mixed(0)
+  @each_limit(:floors, cycle, limit => { early = early.max(limit.time_since(time)) })
   if Mixed(0).is_below(early) { return Offset { length: early, is_late: false } }
-  Offset { length: least_gap(@periods, @ceilings, -1, cycle, time), is_late: true }
+
+  @each_limit(:ceilings, cycle, limit => { late = late.max(limit.time_until(time)) })
+  Offset { length: late, is_late: true }
 }
 
-// Returns how far the bounds keep the cycle from `time`, or 0 if they don't. `side` is 1 for
-// floors, which keep it after that time, and -1 for ceilings.
-fn least_gap(periods: Periods, bounds: [Bound], side: Int, cycle: Int, time: Int) -> Mixed {
-  var least = Mixed(0)
+fn Region.earliest(self, cycle: Int, cutoff: Int) -> i128 {
+  claim every star: Ephemeris {
+    if @holds(star) { result == cutoff or star.lateness(cycle, result) >= 0 }
+  }
+
+  var start = i128(cutoff)
+  @each_limit(:floors, cycle, limit => { start = max(start, limit.rounded_down()) })
+  start
+}
+
+fn Region.latest(self, cycle: Int, cutoff: Int) -> i128 {
+  claim every star: Ephemeris {
+    if @holds(star) { result == cutoff or star.lateness(cycle, result) <= 0 }
+  }
+
+  var end = i128(cutoff)
+  @each_limit(:ceilings, cycle, limit => { end = min(end, limit.rounded_up()) })
+  end
+}
+
+type Side = floors | ceilings
+
+// Visits each time that the cycle can't come before, for floors, or after, for ceilings.
+fn Region.each_limit(self, side: Side, cycle: Int, visit: fn(Limit)) {
+  bounds = if side is :floors { @floors[..] } else { @ceilings[..] }
   for bound in bounds {
-    ahead = i128(side * (bound.time - time))
-    cycles = side * (cycle - bound.cycle)
-    period = if cycles >= 0 { periods.shortest } else { periods.longest }
-    gap = Mixed(ahead * period.denominator + i128(cycles) * period.numerator, period.denominator)
-    if least.is_below(gap) { least = gap }
+    visit(limit_from(bound, side, @periods, cycle))
 
     // A cycle that's between two bounds is also limited by the line through them.
     if bound.cycle <= cycle { continue }
     for earlier in bounds {
-      if earlier.cycle >= cycle { continue }
-      scaled =
-        ahead * (cycle - earlier.cycle) + i128(side * (earlier.time - time)) * (bound.cycle - cycle)
-      between = Mixed(scaled, bound.cycle - earlier.cycle)
-      if least.is_below(between) { least = between }
+      if earlier.cycle < cycle { visit(limit_between(earlier, bound, cycle)) }
     }
   }
-
-  least
 }
 
-fn Region.earliest(self, cycle: Int, limit: Int) -> i128 {
+// Counts on from the bound, or back, at whichever period gives the cycle the most room.
+fn limit_from(bound: Bound, side: Side, periods: Periods, cycle: Int) -> Limit {
   claim every star: Ephemeris {
-    if @holds(star) { result == limit or star.lateness(cycle, result) >= 0 }
-  }
-
-  var start = i128(limit)
-  for floor in @floors {
-    start = max(start, earliest_time(@periods, floor, cycle))
-
-    // A cycle that's between two floors is also limited by the line through them.
-    if floor.cycle <= cycle { continue }
-    for earlier in @floors {
-      if earlier.cycle < cycle { start = max(start, earliest_between(earlier, floor, cycle)) }
+    if periods.holds(star.period) and side.allows(star.lateness(bound.cycle, bound.time)) {
+      side.allows(result.lateness(star, cycle))
     }
   }
 
-  start
+  cycles = cycle - bound.cycle
+  period = if (cycles >= 0) == (side is :floors) { periods.shortest } else { periods.longest }
+  limit = Limit { base: bound.time, cycles, period }
+
+  // The star's lateness at the limit is that at the bound, and what its own period adds to it.
+  prove every star: Ephemeris {
+    limit.lateness(star, cycle)
+      == star.lateness(bound.cycle, bound.time) * period.denominator + cycles * (
+        star.period.numerator * period.denominator - period.numerator * star.period.denominator
+      )
+  }
+
+  limit
 }
 
-fn Region.latest(self, cycle: Int, limit: Int) -> i128 {
+fn limit_between(earlier: Bound, later: Bound, cycle: Int) -> Limit {
+  require earlier.cycle < cycle < later.cycle
   claim every star: Ephemeris {
-    if @holds(star) { result == limit or star.lateness(cycle, result) <= 0 }
+    result.lateness(star, cycle)
+      == star.lateness(earlier.cycle, earlier.time) * (later.cycle - cycle)
+        + star.lateness(later.cycle, later.time) * (cycle - earlier.cycle)
   }
 
-  var end = i128(limit)
-  for ceiling in @ceilings {
-    end = min(end, latest_time(@periods, ceiling, cycle))
-    if ceiling.cycle <= cycle { continue }
-    for earlier in @ceilings {
-      if earlier.cycle < cycle { end = min(end, latest_between(earlier, ceiling, cycle)) }
+  slope = Fraction {
+    numerator: later.time - earlier.time,
+    denominator: later.cycle - earlier.cycle,
+  }
+
+  Limit { base: earlier.time, cycles: cycle - earlier.cycle, period: slope }
+}
+
+spec fn Side.allows(self, lateness: Int) -> Bool {
+  if self is :floors { lateness >= 0 } else { lateness <= 0 }
+}
+
+// The exact time that's `cycles` periods after `base`. It isn't worked out until it's known how it
+// should be rounded, since a forecast has no use for the remainder.
+data Limit { base: Int, cycles: Int, period: Fraction }
+
+// Returns how long after the limit the cycle dims, times both denominators.
+spec fn Limit.lateness(self, star: Ephemeris, cycle: Int) -> Int {
+  star.lateness(cycle, @base) * @period.denominator
+    - @cycles * @period.numerator * star.period.denominator
+}
+
+fn Limit.rounded_down(self) -> i128 {
+  claim every star: Ephemeris {
+    every cycle: Cycle {
+      if @lateness(star, cycle.number) >= 0 { star.lateness(cycle.number, result) >= 0 }
     }
   }
 
-  end
+  @base + whole_length(@cycles, @period)
 }
 
-fn earliest_between(earlier: Bound, later: Bound, cycle: Int) -> Int {
-  require earlier.cycle < cycle < later.cycle
-  claim every period: Period {
-    in_order(period, Bound { cycle, time: result }, earlier)
-      or in_order(period, Bound { cycle, time: result }, later)
-  }
-
-  scaled = i128(later.time - earlier.time) * (cycle - earlier.cycle)
-  gap = Int(scaled.floor_div(later.cycle - earlier.cycle))
-  proof one_side_fits(
-    cycle - earlier.cycle,
-    gap,
-    later.cycle - cycle,
-    later.time - earlier.time - gap,
-  )
-  earlier.time + gap
-}
-
-fn latest_between(earlier: Bound, later: Bound, cycle: Int) -> Int {
-  require earlier.cycle < cycle < later.cycle
-  claim every period: Period {
-    in_order(period, earlier, Bound { cycle, time: result })
-      or in_order(period, later, Bound { cycle, time: result })
-  }
-
-  scaled = i128(later.time - earlier.time) * (later.cycle - cycle)
-  gap = Int(scaled.floor_div(later.cycle - earlier.cycle))
-  proof one_side_fits(
-    later.cycle - cycle,
-    gap,
-    cycle - earlier.cycle,
-    later.time - earlier.time - gap,
-  )
-  later.time - gap
-}
-
-// Of two ratios of time to cycles, any period is at least the lower or at most the higher.
-proof fn one_side_fits(cycles: Int, time: Int, other_cycles: Int, other_time: Int) {
-  require cycles > 0, other_cycles > 0, time * other_cycles <= other_time * cycles
-  claim every period: Period {
-    period.fits_within(-cycles, -time) or period.fits_within(other_cycles, other_time)
-  }
-}
-
-fn earliest_time(periods: Periods, floor: Bound, cycle: Int) -> i128 {
-  claim every period: Period {
-    if periods.holds(period) { period.fits_within(floor.cycle - cycle, floor.time - result) }
-  }
-
-  floor.time + least_time(periods, cycle - floor.cycle)
-}
-
-fn latest_time(periods: Periods, ceiling: Bound, cycle: Int) -> i128 {
-  claim every period: Period {
-    if periods.holds(period) {
-      period.fits_within(cycle - ceiling.cycle, result - ceiling.time)
+fn Limit.rounded_up(self) -> i128 {
+  claim every star: Ephemeris {
+    every cycle: Cycle {
+      if @lateness(star, cycle.number) <= 0 { star.lateness(cycle.number, result) <= 0 }
     }
   }
 
-  ceiling.time - least_time(periods, ceiling.cycle - cycle)
+  @base - whole_length(-@cycles, @period)
 }
 
-// Returns the least that so many cycles can last, rounded down. Both may be negative.
-fn least_time(periods: Periods, cycles: Int) -> i128 {
-  claim every period: Period {
-    if periods.holds(period) { result * period.denominator <= cycles * period.numerator }
-  }
-
-  period = if cycles >= 0 { periods.shortest } else { periods.longest }
+// Returns how long so many cycles last, rounded down. Both may be negative.
+fn whole_length(cycles: Int, period: Fraction) -> i128 {
   (i128(cycles) * period.numerator).floor_div(period.denominator)
+}
+
+fn Limit.time_since(self, time: Int) -> Mixed { exact_sum(@base - time, @cycles, @period) }
+
+fn Limit.time_until(self, time: Int) -> Mixed { exact_sum(time - @base, -@cycles, @period) }
+
+fn exact_sum(time: Int, cycles: Int, period: Fraction) -> Mixed {
+  Mixed(i128(time) * period.denominator + i128(cycles) * period.numerator, period.denominator)
 }
 
 fn below_all(periods: Periods, floor: Bound, ceilings: [Bound]) -> Periods? {

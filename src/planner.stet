@@ -1,12 +1,13 @@
 // Picks the window that best tells the candidates apart. A window ends with no dimming seen, or
 // with one timed somewhere in it, and each such outcome leaves some of the candidates standing.
+// `best_plan` gives the order in which windows are preferred.
 part proofs/planner
 
 import ./budget { Budget, TooMuch }
 import ./coverage { Averages, Coverage }
 import ./forecast {
-  Forecast, agrees_if_it_may_be_seen, may_be_quiet, may_be_seen, some_outcome_agrees,
-  work_to_forecast,
+  Forecast, agrees_if_it_may_be_seen, dims_or_stays_quiet, may_be_quiet, may_be_seen,
+  some_outcome_agrees, work_to_forecast,
 }
 import ./solver { Candidate }
 import ./span { Span, joined }
@@ -53,6 +54,8 @@ spec fn Plan.tells_nothing(self) -> Bool {
     }
   }
 }
+
+spec fn Plan.is_useless(self) -> Bool { @most_left >= @forecasts.size and @tells_nothing() }
 
 spec fn are_forecasts_of(
   forecasts: [Forecast],
@@ -120,16 +123,20 @@ pub fn choose(
   if best is some(plan) { return :best(plan) }
 
   // Every window tied, so this costs a small part of what has just been paid for.
-  for window in windows.sorted_by(each => (each.start, -each.end)) {
-    plan = Plan(candidates, window, precision)
-    if plan.may_dim() { return :may_narrow(plan) }
-  }
-
-  :stay_in
+  soonest_and_longest = windows.sorted_by(each => (each.start, -each.end))
+  plan = first_with_a_dimming(candidates, soonest_and_longest, precision) else return :stay_in
+  :may_narrow(plan)
 }
 
-// Returns none if no window might rule out a candidate. If there's just one candidate, this picks
-// the first window in which it may dim.
+// Windows are preferred in this order:
+//
+// 1. Those whose unluckiest outcome leaves the fewest candidates.
+// 2. Of those, the ones that have a dimming, if just one candidate would be left. Otherwise, the
+//    ones that are expected to rule out most.
+// 3. Of those, the soonest.
+//
+// Returns none if no window might rule out a candidate, or if there's just one candidate and it
+// can't dim in any.
 fn best_plan(candidates: [Candidate], windows: [Span], precision: Size, limits: Budget) -> Plan? {
   claim if succeeds and result is some(plan) {
     windows.has(plan.window) and every other in windows {
@@ -161,44 +168,106 @@ fn best_plan(candidates: [Candidate], windows: [Span], precision: Size, limits: 
   }
 
   var allowed = limits
+  Tie { most_left, windows: tied } =
+    try leaving_fewest(candidates, windows, precision, edit allowed)
+  for window in tied {
+    pay_for(candidates, window, precision, passes_for_a_tie, edit allowed)
+  }
+
+  soonest_first = tied.sorted_by(window => window.start)
+  prove soonest_first.size > 0
+    and Plan(candidates, soonest_first[0], precision).most_left == most_left
+  prove every window in windows {
+    Plan(candidates, window, precision).most_left > most_left or soonest_first.has(window)
+  }
+
+  if most_left == 1 {
+    first_with_a_dimming(candidates, soonest_first, precision)
+  } else {
+    first_to_gain_most(candidates, soonest_first, precision)
+  }
+}
+
+// The unluckiest outcome of each of these windows leaves `most_left` candidates.
+data Tie { most_left: Int, windows: List<Span> }
+
+// Returns none if there's no window.
+fn leaving_fewest(
+  candidates: [Candidate],
+  windows: [Span],
+  precision: Size,
+  edit allowed: Budget,
+) -> Tie? {
+  claim if succeeds { (result is none) == windows.is_empty() }
+  claim if succeeds and result is some(tie) {
+    tie.windows.size > 0 and every window in tie.windows {
+      windows.has(window) and Plan(candidates, window, precision).most_left == tie.most_left
+    }
+  }
+
+  claim if succeeds and result is some(tie) {
+    every window in windows {
+      Plan(candidates, window, precision).most_left > tie.most_left or tie.windows.has(window)
+    }
+  }
+
   for window in windows { pay_for(candidates, window, precision, 1, edit allowed) }
 
   // Only the counts are kept, since every window's forecasts would take a lot of memory.
   counts = windows.map(window => Plan(candidates, window, precision).most_left)
   fewest = try counts.min()
+  var tied = List<Span>()
   for index, window in windows {
-    if counts[index] == fewest {
-      pay_for(candidates, window, precision, passes_for_a_tie, edit allowed)
+    invariant every i in 0..index { counts[i] != fewest or tied.has(windows[i]) }
+    invariant every each in tied {
+      windows.has(each) and Plan(candidates, each, precision).most_left == fewest
     }
+
+    if counts[index] == fewest { tied.push(window) }
   }
 
-  var best: Plan? = none, best_promise = 0.0
-  for index, window in windows {
-    invariant if best is none and fewest != candidates.size {
-      every i in 0..index { counts[i] != fewest }
-    }
+  Tie { most_left: fewest, windows: tied }
+}
 
-    invariant if best is none and fewest == candidates.size {
-      every i in 0..index { Plan(candidates, windows[i], precision).tells_nothing() }
-    }
-
-    invariant if fewest == 1 and best is some(plan) {
-      best_promise == if plan.settles_it() { 1.0 } else { 0.0 }
-    }
-
-    invariant every i in 0..index {
-      if fewest == 1 and Plan(candidates, windows[i], precision).settles_it() {
-        best is some(plan) and plan.settles_it() and plan.window.start <= windows[i].start
+fn first_with_a_dimming(candidates: [Candidate], windows: [Span], precision: Size) -> Plan? {
+  claim if result is some(plan) {
+    plan == Plan(candidates, plan.window, precision)
+      and plan.has_dimming()
+      and any first in 0..windows.size {
+        windows[first] == plan.window
+          and every i in 0..first { not Plan(candidates, windows[i], precision).has_dimming() }
       }
-    }
+  }
 
-    if counts[index] != fewest { continue }
+  claim if result is none {
+    every window in windows { not Plan(candidates, window, precision).has_dimming() }
+  }
+
+  for window in windows {
     plan = Plan(candidates, window, precision)
-    promise = plan.promise()
-    if promise == 0.0 and fewest == candidates.size and not plan.forecasts_differ() { continue }
-    if best is not some(other) or (-promise, window.start) < (-best_promise, other.window.start) {
+    if plan.may_dim() { return plan }
+  }
+
+  none
+}
+
+// Returns none if no window might rule out a candidate.
+fn first_to_gain_most(candidates: [Candidate], windows: [Span], precision: Size) -> Plan? {
+  claim if result is some(plan) {
+    windows.has(plan.window) and plan == Plan(candidates, plan.window, precision)
+  }
+
+  claim if result is none {
+    every window in windows { Plan(candidates, window, precision).is_useless() }
+  }
+
+  var best: Plan? = none, best_gain = 0.0
+  for window in windows {
+    plan = Plan(candidates, window, precision)
+    gain = plan.prospect() else continue
+    if best is none or gain > best_gain {
       best = plan
-      best_promise = promise
+      best_gain = gain
     }
   }
 
@@ -222,6 +291,7 @@ fn Plan.new(candidates: [Candidate], window: Span, precision: Size) -> Plan {
   claim result.window == window and result.precision == precision
   claim result.is_safe_for(candidates)
   claim if candidates.size > 0 { result.most_left > 0 }
+  claim result.has_dimming() or result.is_useless()
 
   // The count is no higher than the forecasts make it.
   claim result.most_left == count_left_by_quiet(candidates, window) or any time: Int {
@@ -247,6 +317,12 @@ fn Plan.new(candidates: [Candidate], window: Span, precision: Size) -> Plan {
     }
   }
 
+  prove every i in 0..forecasts.size {
+    forecasts[i].has_dimming_in(window) or forecasts[i].may_stay_quiet
+  } by {
+    dims_or_stays_quiet(forecasts[i], candidates[i], window, precision)
+  }
+
   Plan { window, precision, most_left: max(left_by_quiet, left_by_sighting), forecasts }
 }
 
@@ -255,6 +331,18 @@ fn Plan.may_dim(self) -> Bool {
 
   @forecasts.any(forecast => not forecast.dimmings_in(@window).is_empty())
 }
+
+// Returns the expected gain, or none if nothing that she could see would rule out a candidate.
+fn Plan.prospect(self) -> F64? {
+  claim if result is none { @is_useless() }
+
+  // Comparing the forecasts is slow, so it's left for when nothing else shows that the window is of
+  // use. One in which they only differ for an instant has no expected gain.
+  gain = @expected_gain()
+  if @is_sure_to_help() or gain > 0.0 or @forecasts_differ() { gain } else { none }
+}
+
+fn Plan.is_sure_to_help(self) -> Bool { @most_left < @forecasts.size }
 
 fn Plan.forecasts_differ(self) -> Bool {
   claim result or @tells_nothing()
@@ -267,19 +355,10 @@ fn Plan.forecasts_differ(self) -> Bool {
   not @forecasts.all(forecast => forecast.agrees_throughout(possible, @precision))
 }
 
-// Breaks ties. For each candidate, it adds up how many a sighting is expected to rule out if that's
-// the true one. If the window isn't sure to help, seeing nothing is weighed too.
-fn Plan.promise(self) -> F64 {
-  claim if @most_left == 1 {
-    result == if @settles_it() { 1.0 } else { 0.0 }
-  }
-
-  // If only one can be left, then any window with a dimming is as good as another.
-  if @most_left == 1 {
-    return if @may_dim() { 1.0 } else { 0.0 }
-  }
-
-  by_quiet = if @most_left == @forecasts.size { @ruled_out_by_quiet() } else { 0.0 }
+// For each candidate, this adds up how many a sighting is expected to rule out if that's the true
+// one. If the window isn't sure to help, seeing nothing is weighed too.
+fn Plan.expected_gain(self) -> F64 {
+  by_quiet = if @is_sure_to_help() { 0.0 } else { @ruled_out_by_quiet() }
 
   // The last digits are dropped, so that rounding in a sum doesn't put a later window first.
   F64(F32(@ruled_out_by_sightings() + by_quiet))

@@ -32,37 +32,43 @@ test "of the windows that settle it, the soonest is picked" {
   expect choice(aliases(290), [span(1450, 1550), span(850, 950)]) == (span(850, 950), 1)
 }
 
+test "of two windows that start together and are as good, the first that's listed is picked" {
+  (short, long) = (span(850, 950), span(850, 960))
+  windows = each([short, long], [long, short])
+  expect choice(aliases(each(190, 290)), windows)?.0 == windows[0]
+}
+
 test "if no window is sure to help, the likeliest is picked" {
   expect choice(aliases(290), [span(850, 898), span(1450, 1502)]) == (span(1450, 1502), 2)
 }
 
 // Each list has one candidate's dimmings.
-fn promise_of(dimmings: [List<Span>]) -> F64 {
+fn gain_of(dimmings: [List<Span>]) -> F64 {
   forecasts = dimmings.map(spans => Forecast { dimmings: spans, may_stay_quiet: true })
-  Plan { window: span(0, 20), precision: 0, most_left: forecasts.size, forecasts }.promise()
+  Plan { window: span(0, 20), precision: 0, most_left: forecasts.size, forecasts }.expected_gain()
 }
 
 test "a sighting that would rule out more candidates is more promising" {
-  expect promise_of([[span(1, 2)], [span(8, 9)], []]) > promise_of([[span(1, 2)], [span(1, 2)], []])
+  expect gain_of([[span(1, 2)], [span(8, 9)], []]) > gain_of([[span(1, 2)], [span(1, 2)], []])
 }
 
 test "candidates may be told apart early, late or midway through a span" {
-  expect promise_of([[span(0, 20)], [span(5, 20)]]) > 0.0
-  expect promise_of([[span(0, 20)], [span(0, 15)]]) > 0.0
-  expect promise_of([[span(0, 20)], [span(0, 2), span(18, 20)]]) > 0.0
-  expect promise_of([[span(0, 20)], [span(0, 20)]]) == 0.0
+  expect gain_of([[span(0, 20)], [span(5, 20)]]) > 0.0
+  expect gain_of([[span(0, 20)], [span(0, 15)]]) > 0.0
+  expect gain_of([[span(0, 20)], [span(0, 2), span(18, 20)]]) > 0.0
+  expect gain_of([[span(0, 20)], [span(0, 20)]]) == 0.0
 }
 
 test "a timing is weighed by how much of its span would rule a candidate out" {
   // The first is ruled out by nothing, and the second by a tenth of the first's span.
-  expect promise_of([[span(0, 20)], [span(2, 20)]]) == F64(F32(0.1))
-  expect promise_of([[span(10, 50)], []]) == 0.25
-  expect promise_of([[span(5, 5)], [span(6, 6)], [span(5, 5)]]) == 4.0
+  expect gain_of([[span(0, 20)], [span(2, 20)]]) == F64(F32(0.1))
+  expect gain_of([[span(10, 50)], []]) == 0.25
+  expect gain_of([[span(5, 5)], [span(6, 6)], [span(5, 5)]]) == 4.0
 }
 
 test "windows that promise the same tie, however their sums are rounded" {
   // As floats, 0.1 + 0.2 isn't 0.3.
-  expect promise_of([[span(19, 29)], [span(-8, 2)]]) == promise_of([[span(17, 27)], []])
+  expect gain_of([[span(19, 29)], [span(-8, 2)]]) == gain_of([[span(17, 27)], []])
 }
 
 test "a window is picked if the candidates differ anywhere in it" {
@@ -256,7 +262,7 @@ test "a cycle that's still to come may be earlier than a vague sighting's" {
   expect_model_agrees([(0, 6), (72, 54)], [(23, 8), (14, 8)], [], 2)
 }
 
-// The model of a window's promise. Times are doubled, and each unit of a span is tried at its
+// The model of a window's expected gain. Times are doubled, and each unit of a span is tried at its
 // middle, since nothing changes between two whole times.
 fn expected_to_rule_out(plan: Plan) -> F64 {
   var total = 0.0

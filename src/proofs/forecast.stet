@@ -41,6 +41,18 @@ pub proof fn some_outcome_agrees(
   }
 }
 
+pub proof fn dims_or_stays_quiet(
+  forecast: Forecast,
+  candidate: Candidate,
+  window: Span,
+  precision: Size,
+) {
+  require forecast.is_for(candidate, window, precision)
+  claim forecast.has_dimming_in(window) or forecast.may_stay_quiet
+
+  has_a_star(candidate.regions[0])
+}
+
 pub proof fn every_forecast_comes_true(star: Ephemeris, window: Span, precision: Size) {
   claim every forecast: Forecast {
     every candidate: Candidate {

@@ -3,11 +3,12 @@ import cli
 import io
 import system
 import time
+import ./advice { Predictions, advise, rows_listed }
 import ./budget { TooMuch }
 import ./logbook { Logbook, Mistake }
 import ./near_miss { NearMiss }
 import ./planner
-import ./report { Noun }
+import ./report
 import ./schedule { Schedule }
 import ./solver { Candidate }
 
@@ -62,23 +63,6 @@ fn print_near_misses(log: Logbook, candidates: [Candidate]) -> List<NearMiss> {
   near_misses
 }
 
-// The advice treats near misses as more candidates, in the order of their numbers.
-fn rows_listed(
-  take candidates: List<Candidate>,
-  take near_misses: List<NearMiss>,
-) -> List<Candidate> {
-  claim result == old candidates + (old near_misses).map(miss => miss.candidate)
-
-  for miss in take near_misses { candidates.push(take miss.candidate) }
-  candidates
-}
-
-fn advise(log: Logbook, listed: [Candidate], noun: Noun, now: Int, nights: Size) -> Text {
-  windows = log.schedule.upcoming(log.zone, now, nights)
-  choice = planner.choose(listed, windows, planner.usual_precision(log.evidence.sightings))
-  report.advice(choice, listed, noun, windows.size, log.schedule.has_nights(), log.zone)
-}
-
 fn main() -> u8 {
   // The other modules' claims only reach her if each step is given what the one before returned.
   claim before solver.solve(evidence, _) {
@@ -113,16 +97,24 @@ fn main() -> u8 {
       and (last Schedule.upcoming returned windows and offered == windows)
   }
 
-  claim before report.advice(choice, shown, _, _, _, _) {
-    (last planner.choose returned made and choice == made)
-      and (last rows_listed returned rows and shown == rows)
+  claim before report.advice_text(told, _) {
+    (last planner.choose returned made and told.choice == made)
+      and (last rows_listed returned rows and told.row_count == rows.size)
   }
 
-  claim before report.advice(choice, _, _, _, _, _) {
-    if choice is :best(chosen) | :may_narrow(chosen) {
+  claim before report.advice_text(told, _) {
+    if told.choice is :best(chosen) | :may_narrow(chosen) {
       (last rows_listed returned rows and chosen.is_safe_for(rows))
         and (last Schedule.upcoming returned windows and windows.has(chosen.window))
+        and (last Predictions.new returned made and told.predictions == made)
     }
+  }
+
+  claim before Predictions.new(plan, shown) {
+    (last planner.choose returned made
+        and made is :best(chosen) | :may_narrow(chosen)
+        and plan == chosen)
+      and (last rows_listed returned rows and shown == rows)
   }
 
   // Giving up never looks like an answer.
@@ -158,10 +150,8 @@ fn main() -> u8 {
   is_doubted = options.doubt or not is_fitted
   near_misses = if is_doubted { print_near_misses(log, candidates) } else { [] }
 
-  noun: Noun = if near_misses.is_empty() { :candidate } else { :possibility }
-  listed = rows_listed(candidates, near_misses)
-  if not listed.is_empty() {
-    Console.print("\n{advise(log, listed, noun, now, options.nights).trim_end()}")
+  if advise(log, candidates, near_misses, now, options.nights) is some(advice) {
+    Console.print("\n{report.advice_text(advice, log.zone).trim_end()}")
   }
 
   // The runtime would only report lost output in place of exit code 0.

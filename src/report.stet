@@ -2,9 +2,10 @@
 import time { TimeOfDay }
 import unicode
 import zone { Zone }
+import ./advice { Advice, Predictions, most_predictions_shown }
 import ./fraction { Fraction, Periods }
 import ./near_miss { NearMiss }
-import ./planner { Choice, Plan }
+import ./planner { Plan }
 import ./region { Offset }
 import ./solver { Candidate, Evidence }
 import ./span { Span }
@@ -12,9 +13,6 @@ import ./span { Span }
 const minute = 60_000
 const day = 86_400_000
 const decimal_places = 7
-
-// The advice comes last, and is kept short so that it stays on the screen after a long list.
-const most_predictions_shown = 12
 
 pub const too_much_to_check = "There's too much to check for near misses."
 
@@ -100,43 +98,36 @@ fn decimal_days(period: Fraction, rounding: Round) -> Text {
 }
 
 // What the advice calls the rows that were listed.
-pub table Noun | plural: Str {
-  candidate    | "candidates"
-  possibility  | "possibilities"
+table Noun    | plural: Str {
+  candidate   | "candidates"
+  possibility | "possibilities"
 }
 
-// `choice` was made from `window_count` windows. Near misses count as candidates here.
-pub fn advice(
-  choice: Choice,
-  candidates: [Candidate],
-  noun: Noun,
-  window_count: Int,
-  has_nights: Bool,
-  local_zone: Zone,
-) -> Text {
-  windows = window_count.with_noun("upcoming window", "upcoming windows")
-  hint = if has_nights {
+pub fn advice_text(advice: Advice, local_zone: Zone) -> Text {
+  noun: Noun = if advice.has_near_misses { :possibility } else { :candidate }
+  windows = advice.window_count.with_noun("upcoming window", "upcoming windows")
+  hint = if advice.has_nights {
     "Add a `window` line, or raise --nights."
   } else {
     "Add a `window` or `nightly` line."
   }
 
-  if window_count == 0 { return "There's no upcoming window. {hint}\n" }
+  if advice.window_count == 0 { return "There's no upcoming window. {hint}\n" }
 
-  finding = if candidates.size == 1 {
+  finding = if advice.row_count == 1 {
     "has a dimming"
   } else {
     "is likely to tell the {noun.plural} apart"
   }
 
   no_best = "Of {windows}, none {finding}. {hint}\n"
-  match choice {
+  match advice.choice {
     :best(plan) => "Best of {windows}: {stretch_text(plan.window, local_zone)}\n"
       + "{outlook(plan, noun)}\n\n"
-      + predictions(plan, candidates, noun, local_zone)
+      + prediction_list(advice.predictions, noun, local_zone)
     :may_narrow(plan) => no_best
       + "Another timing may still narrow them: {stretch_text(plan.window, local_zone)}\n\n"
-      + predictions(plan, candidates, noun, local_zone)
+      + prediction_list(advice.predictions, noun, local_zone)
     :stay_in => no_best
     :too_much_work => "There's too much to compare to pick a window. "
       + "Raise the shortest period, or offer fewer windows.\n"
@@ -162,31 +153,17 @@ fn length_text(length: Size) -> Text {
   if length % minute == 0 { "{length / minute}m" } else { "{Duration.from_ms(length)}" }
 }
 
-// A line of the advice. `index` is the candidate's place in the list.
-data Dimming { index: Int, times: Span }
-
-fn predictions(plan: Plan, candidates: [Candidate], noun: Noun, local_zone: Zone) -> Text {
-  var dimmings = List<Dimming>(), absent = List<Int>()
-  for index, forecast in plan.forecasts {
-    predicted = forecast.dimmings_in(plan.window)
-    if predicted.is_empty() { absent.push(index + 1) }
-    for times in predicted { dimmings.push(Dimming { index, times }) }
-  }
-
-  dimmings.sort_by(dimming => dimming.times.start)
+fn prediction_list(predictions: Predictions, noun: Noun, local_zone: Zone) -> Text {
+  Predictions { soonest, more, absent } = predictions
   var rows = List<List<Text>>()
-  for dimming in dimmings.first_items(most_predictions_shown) {
-    Dimming { index, times } = dimming
-    is_sure = plan.forecasts[index].is_sure(candidates[index], times, plan.window)
-    verb = if is_sure { "dims" } else { "may dim" }
-    rows.push(["#{index + 1}", verb, stretch_text(to_whole_minutes(times), local_zone)])
+  for prediction in soonest {
+    verb = if prediction.is_sure { "dims" } else { "may dim" }
+    times = stretch_text(to_whole_minutes(prediction.times), local_zone)
+    rows.push(["#{prediction.row}", verb, times])
   }
 
   var text = unicode.format_table(rows, [:right])
-  if dimmings.size > rows.size {
-    text.add("and {(dimmings.size - rows.size).with_commas()} more\n")
-  }
-
+  if more > 0 { text.add("and {more.with_commas()} more\n") }
   if absent.size > most_predictions_shown {
     text.add("No dimming for {absent.size.with_commas()} {noun.plural}.\n")
   } else if not absent.is_empty() {

@@ -4,6 +4,7 @@ import ./forecast { Forecast }
 import ./fraction { Mixed }
 import ./helpers { evidence, span, utc, zone_named }
 import ./logbook
+import ./planner { Choice }
 import ./solver
 
 test "an exact period is in lowest terms" {
@@ -52,7 +53,16 @@ test "the window that's printed is the one that was judged" (from: u16, length: 
   end = (start + length).round_up(each(1, 1000, minute))
   plan = Plan { window: Span { start, end }, precision: 0, most_left: 0, forecasts: [] }
   (choice, line, first_word) = each((Choice.best(plan), 0, 5), (Choice.may_narrow(plan), 1, 6))
-  text = advice(choice, [], :candidate, 1, false, Zone.new_utc())
+  told = Advice {
+    choice,
+    predictions: Predictions {},
+    row_count: 0,
+    has_near_misses: false,
+    window_count: 1,
+    has_nights: false,
+  }
+
+  text = advice_text(told, Zone.new_utc())
   words = text.lines()[line].words().list()[first_word..]
   end_date = if words.size == 6 { words[3] } else { words[0] }
   expect read_back(words[0], words[1]) == start
@@ -127,7 +137,7 @@ fn predicted_lines(dimming: Size, absent: Size, noun: Noun = :candidate) -> List
   window = Span { start: 0, end: day }
   forecasts = candidates.map(candidate => Forecast(candidate, window, 0))
   plan = Plan { window, precision: 0, most_left: absent, forecasts }
-  predictions(plan, candidates, noun, Zone.new_utc()).lines().map(line => "{line}")
+  prediction_list(Predictions(plan, candidates), noun, Zone.new_utc()).lines().map(line => "{line}")
 }
 
 test "the soonest 12 dimmings are shown, and the rest are counted" {

@@ -5,12 +5,12 @@ import system
 import time
 import ./advice { Predictions, advise, rows_listed }
 import ./budget { TooMuch }
-import ./logbook { Logbook, Mistake }
+import ./logbook { Mistake }
 import ./near_miss { NearMiss }
 import ./planner
 import ./report
 import ./schedule { Schedule }
-import ./solver { Candidate }
+import ./solver
 
 // Finds every period that fits scattered timings of a repeating event, and picks the upcoming
 // window that best tells them apart. A log looks like this:
@@ -36,11 +36,6 @@ const exit_bad_input: u8 = 2
 const exit_too_many: u8 = 3
 const exit_output_lost: u8 = 101
 
-const too_many = """
-  eclipses: there are too many possibilities.
-  You should check your years, raise the shortest period or tighten the uncertainties.
-  """
-
 fn read_log(log: cli.FileOrDash) -> Text {
   // Bytes that aren't UTF-8 do no harm in a comment, and anywhere else their line is refused.
   io.reader_or_stdin(log.path()).read_all().utf8_lossy()
@@ -51,16 +46,10 @@ fn refuse(mistake: Mistake) -> u8 {
   io.report(exit_bad_input, "eclipses: {system.unquoted_line(place + mistake.problem.message)}")
 }
 
-// Returns those that were listed.
-fn print_near_misses(log: Logbook, candidates: [Candidate]) -> List<NearMiss> {
+// Prints a part of the answer that follows another.
+fn print_section(text: Str) {
   Console.print("")
-  near_misses = near_miss.find(log, candidates) catch TooMuch(_) {
-    Console.print(report.too_much_to_check)
-    return []
-  }
-
-  Console.print(report.near_miss_list(near_misses, candidates.size).trim_end())
-  near_misses
+  Console.print(text.trim_end())
 }
 
 fn main() -> u8 {
@@ -141,17 +130,26 @@ fn main() -> u8 {
   log = logbook.parse(text, now) catch mistake { return refuse(mistake) }
 
   candidates = solver.solve(log.evidence) catch TooMuch(_) {
-    io.print_error(too_many)
+    io.print_error(report.too_many_candidates)
     return exit_too_many
   }
 
   Console.print(report.candidate_list(log.evidence, candidates).trim_end())
   is_fitted = not candidates.is_empty()
-  is_doubted = options.doubt or not is_fitted
-  near_misses = if is_doubted { print_near_misses(log, candidates) } else { [] }
+  var near_misses = List<NearMiss>()
+  if options.doubt or not is_fitted {
+    section = {
+      near_misses = near_miss.find(log, candidates)
+      report.near_miss_list(near_misses, candidates.size)
+    } catch TooMuch(_) {
+      report.too_much_to_check
+    }
+
+    print_section(section)
+  }
 
   if advise(log, candidates, near_misses, now, options.nights) is some(advice) {
-    Console.print("\n{report.advice_text(advice, log.zone).trim_end()}")
+    print_section(report.advice_text(advice, log.zone))
   }
 
   // The runtime would only report lost output in place of exit code 0.

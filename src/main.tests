@@ -100,7 +100,12 @@ test "gives up if there are too many possibilities, and prints no list" with sce
   with_tool(() => {
     log = "zone UTC\nperiod 1s to 10d\nseen 2025-01-12 22:44:00 +- 0s\n"
       + each("seen 2026-10-22 22:59:10 +- 0s", "quiet 2026-10-22 22:59:10 to 2026-10-22 22:59:11")
-    expect run_command("-", input: log) == CommandResult { exit_code: 3, stderr: "{too_many}\n" }
+    message = """
+      eclipses: there are too many possibilities.
+      You should check your years, raise the shortest period or tighten the uncertainties.
+
+      """
+    expect run_command("-", input: log) == CommandResult { exit_code: 3, stderr: message }
   })
 }
 

@@ -14,7 +14,15 @@ const minute = 60_000
 const day = 86_400_000
 const decimal_places = 7
 
+// What she's told when the program gives up on one of its three jobs.
+pub const too_many_candidates = """
+  eclipses: there are too many possibilities.
+  You should check your years, raise the shortest period or tighten the uncertainties.
+  """
 pub const too_much_to_check = "There's too much to check for near misses."
+const too_much_to_compare = """
+  There's too much to compare to pick a window. Raise the shortest period, or offer fewer windows.
+  """
 
 pub fn candidate_list(evidence: Evidence, candidates: [Candidate]) -> Text {
   sightings = evidence.sightings.size.with_noun("sighting", "sightings")
@@ -129,8 +137,7 @@ pub fn advice_text(advice: Advice, local_zone: Zone) -> Text {
       + "Another timing may still narrow them: {stretch_text(plan.window, local_zone)}\n\n"
       + prediction_list(advice.predictions, noun, local_zone)
     :stay_in => no_best
-    :too_much_work => "There's too much to compare to pick a window. "
-      + "Raise the shortest period, or offer fewer windows.\n"
+    :too_much_work => "{too_much_to_compare}\n"
   }
 }
 

@@ -203,7 +203,8 @@ up on the same logs on every machine.
 Two sightings two years apart, with periods from an hour up, give 15,000 candidates in under a
 second. From 10 minutes up, they give 93,000, and choosing among 30 nights takes about 7 seconds.
 Finding the one wrong sighting of 40, with 900 quiet lines and `period 12h to 10d`, takes under a
-second. On the same machine, the costliest logs that were tried took under 30 seconds and 900 MB.
+second. The costliest logs that were tried took under 900 MB. They took under 30 seconds on the same
+machine, and about a minute on a slower one.
 
 ## What's proved
 The compiler has proved these for every period and starting time that is a fraction. They hold
